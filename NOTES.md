@@ -1,0 +1,14 @@
+# Notes
+
+## Open questions about the spec
+- **What is "the error"?** SPEC.md doesn't say. Here it's the sum, over the leaves, of how far each real figure is from its old figure times its factor. That's in the figures' own unit, and one wild leaf can't drag a whole branch's factor along, as it would with squares.
+- **What does a leaf follow if none of its ancestors is chosen?** Here it's taken as unchanged, which costs no statement. "Everything up a tenth" costs one.
+- **Does a summary "of each size" have exactly that many statements?** Here it has at most that many, since a forced statement could raise the error.
+
+## Rules that must always hold
+1. A summary never has more statements than I allowed, counting its exceptions, and uses only my candidate factors.
+2. No other summary of that size, with those factors, fits better.
+3. Allowing more statements never increases the error.
+4. The explained and the unexplained change add up exactly to the real change.
+5. Each leaf is counted once, and follows the nearest statement at or above it.
+6. No statement is padding: a shorter summary would fit worse.
