@@ -1,0 +1,71 @@
+// Checks a flat list of leaves, and arranges it as a tree.
+
+// A summary's amounts have four decimal places in 64 bits, which reach 922 trillion. An amount can
+// be up to twice the sum of the figures' magnitudes, so that sum is limited to this.
+pub const max_total = 400_000_000_000_000
+
+// The search recurses once for each level, so a longer path could overflow the stack.
+pub const max_path_size = 1_000
+
+// One figure that changed. Its path names its ancestors from the top, and then the leaf itself, as
+// in ["drinks", "tea", "green"]. The figures are in any one unit, such as cents.
+pub data Leaf { path: List<Text>, before: Int, after: Int }
+
+// Why a list of leaves was refused. A case that's about one leaf holds its path.
+pub type InvalidLeaves =
+  | repeated_path(List<Text>)
+  | leaf_is_also_branch(List<Text>)
+  | path_too_long(List<Text>)
+  | total_too_large
+
+InvalidLeaves is Shown {
+  fn text(self) -> Text {
+    match self {
+      :repeated_path(path) => "two leaves have the path {path}"
+      :leaf_is_also_branch(path) => "{path} is a leaf, but has other leaves below it"
+      :path_too_long(path) => "a path has {path.size} names, and the limit is {max_path_size}"
+      :total_too_large => "the figures add up to more than {max_total}, so use a larger unit"
+    }
+  }
+}
+
+// A node's figures are its own and not its children's, so a branch's are both 0. The children are
+// in order of name.
+pub data Node { name: Text, before: Int, after: Int, children: List<Node> }
+
+// Returns the root, which has no name. The order of the leaves makes no difference.
+pub fn build(leaves: [Leaf]) -> Node fails InvalidLeaves {
+  var total: i128 = 0
+  for leaf in leaves {
+    if leaf.path.size > max_path_size { fail :path_too_long(leaf.path) }
+    total += i128(leaf.before).abs() + i128(leaf.after).abs()
+    if total > max_total { fail :total_too_large }
+  }
+
+  var sorted = copy leaves
+  sorted.sort_with((a, b) => a.path < b.path)
+  subtree("", sorted, 0)
+}
+
+// The leaves are sorted by path, and their paths all begin with the same `depth` names.
+fn subtree(name: Str, leaves: [Leaf], depth: Size) -> Node fails InvalidLeaves {
+  // A path sorts before those that extend it, so if any path ends here, the first one does.
+  if leaves.first() is some(leaf) and leaf.path.size == depth {
+    other = leaves.get(1)
+      else return Node { name, before: leaf.before, after: leaf.after, children: [] }
+
+    if other.path.size == depth { fail :repeated_path(leaf.path) }
+    fail :leaf_is_also_branch(leaf.path)
+  }
+
+  var children = List<Node>(), start = 0
+  while start < leaves.size {
+    child_name = leaves[start].path[depth]
+    var end = start + 1
+    while end < leaves.size and leaves[end].path[depth] == child_name { end += 1 }
+    children.push(subtree(child_name, leaves[start..end], depth + 1))
+    start = end
+  }
+
+  Node { name, before: 0, after: 0, children }
+}
