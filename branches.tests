@@ -65,3 +65,14 @@ test "allowing far more statements than there are nodes costs nothing" {
 }
 
 expect summarize([leaf("a", 1, 2), leaf("a", 3, 4)], 1) fails :repeated_path(["a"])
+
+test "a summary prints with its exceptions indented" {
+  expect "{summarize(shop, 3)}" == """
+    everything up 10% (+160)
+      except drinks down 50% (-300)
+        except drinks / tea unchanged (0)
+    change -142: explained -140, unexplained -2, error 8
+    """
+}
+
+expect "{summarize(shop, 0)}" == "change -142: explained 0, unexplained -142, error 468"

@@ -2,6 +2,7 @@
 import ./hierarchy { Node }
 import ./plan { Factor, Plan, unchanged }
 import ./totals { Amount, Totals }
+import ./wording
 
 // Says that the leaves at or below `path` were multiplied by `factor`, apart from the exceptions.
 // An empty path means everything.
@@ -32,6 +33,28 @@ pub type Summary {
 
 pub Statement is Equal
 pub Summary is Equal
+
+// One line without the exceptions, such as "drinks / tea down 50%".
+pub Statement is Shown {
+  fn text(self) -> Text { "{wording.place(@path)} {wording.growth(@factor)}" }
+}
+
+// A line for each statement with the change that it explains, and then one for the totals.
+pub Summary is Shown {
+  fn text(self) -> Text {
+    var out = ""
+    add_lines(edit out, @statements, 0)
+    out + wording.balance(@totals)
+  }
+}
+
+fn add_lines(edit out: Text, statements: [Statement], depth: Size) {
+  for statement in statements {
+    if depth > 0 { out.add("{"  ".repeat(depth)}except ") }
+    out.add("{statement} ({wording.signed(statement.totals.explained)})\n")
+    add_lines(edit out, statement.exceptions, depth + 1)
+  }
+}
 
 // Returns the factor of the nearest statement at or above `path`, or 1 if there's none.
 pub fn Summary.factor_for(self, path: [Text]) -> Factor {
