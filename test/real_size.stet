@@ -1,0 +1,32 @@
+// Runs large, wide and deep hierarchies through the built package. Each has a story planted in it,
+// which the summary has to tell with no error and no more statements.
+import branches { Leaf }
+
+fn check(name: Str, leaves: [Leaf], max_statements: Size, planted: Int) {
+  summary = branches.summarize(leaves, max_statements)
+  if summary.size != planted or summary.totals.error != 0 {
+    panic("{name}: expected {planted} statements and no error, but got:\n{summary}")
+  }
+}
+
+fn leaf(path: [Text], percent: Int) -> Leaf { Leaf { path, before: 100, after: percent } }
+
+fn main() {
+  large = List.filled_by(100_000, i => {
+    percent = if i < 100 { 100 } else if i < 10_000 { 50 } else { 110 }
+    leaf(["department {i / 10_000}", "aisle {i / 100}", "line {i}"], percent)
+  })
+
+  check("large", large, 5, 3)
+
+  // Every tenth leaf needs a statement of its own.
+  wide = List.filled_by(4_000, i => leaf(["line {i}"], if i % 10 == 0 { 50 } else { 110 }))
+  check("wide", wide, 500, 401)
+
+  // The paths are as long as they may be, and the factor changes at every 100th level.
+  deep = List.filled_by(1_000, depth => {
+    leaf(List.filled(depth, Text("down")) + ["here"], 105 + 5 * (depth / 100))
+  })
+
+  check("deep", deep, 20, 10)
+}
