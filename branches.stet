@@ -33,25 +33,21 @@ pub fn summarize(
 }
 
 // The best summary of each size up to `max_statements`, from one search.
-pub type Summaries {
-  pub readonly max_statements: Size,
-  root: hierarchy.Node,
-  solution: search.Solution,
-}
+pub type Summaries { solved: search.Search }
 
 pub fn Summaries.new(
   leaves: [Leaf],
   max_statements: Size,
   factors: [Factor] = default_factors,
 ) -> Summaries fails InvalidLeaves {
-  root = hierarchy.build(leaves)
-  solution = search.solve(root, factors, max_statements)
-  Summaries { max_statements, root, solution }
+  Summaries { solved: search.solve(hierarchy.build(leaves), factors, max_statements) }
 }
+
+pub fn Summaries.max_statements(self) -> Size { @solved.limit }
 
 // Returns the best summary with at most `size` statements. It has fewer if more wouldn't help.
 pub fn Summaries.best(self, size: Size) -> Summary {
-  require size <= @max_statements
+  require size <= @max_statements()
 
-  summary.of_plan(@root, search.best_plan(@root, @solution, @max_statements, size))
+  summary.of_plan(@solved.root, @solved.best_plan(size))
 }

@@ -7,28 +7,57 @@
 // curves that it needs.
 import ./curve { Curve }
 import ./hierarchy { Node }
-import ./plan { Factor, Plan, miss, unchanged }
+import ./plan { Factor, Plan, error_of, error_up_to, is_allowed, miss, size_of, unchanged }
+
+part search_proofs
 
 // A factor to state at a node, and the least error that it leaves in the node's subtree.
 data Choice { factor: Factor, error: i128 }
 
 // What the search keeps for one Node. stated[k] is the best choice if the node has a statement and
 // there are exactly k more below it.
-pub type Solution { stated: List<Choice>, children: List<Solution> }
+type Solution { stated: List<Choice>, children: List<Solution> }
 
-// Solves a tree for plans of up to `limit` statements.
-pub fn solve(root: Node, factors: [Factor], limit: Size) -> Solution {
-  solve_subtree(root, factors, limit).0
+// A tree that has been solved for plans of up to `limit` statements.
+pub type Search {
+  pub readonly root: Node,
+  pub readonly factors: List<Factor>,
+  pub readonly limit: Size,
+  solution: Solution,
+}
+  claim is_solved(@root, @solution, @factors, @limit)
+
+pub fn solve(take root: Node, factors: [Factor], limit: Size) -> Search {
+  claim result.root == old root and result.factors == factors and result.limit == limit
+
+  (solution, _) = solve_subtree(root, factors, limit)
+  Search { root, factors, limit, solution }
 }
 
-// Also returns the subtree's curve under each factor that it might inherit.
+// Returns a subtree's solution, and its curve under each factor that it might inherit.
 fn solve_subtree(node: Node, factors: [Factor], limit: Size) -> (Solution, List<Curve>) {
+  claim is_solved(node, result.0, factors, limit) and result.1.size == factors.size
+  claim every i, factor in factors { result.1[i] == curve_of(node, result.0, factor, limit) }
+
   // For each factor, this is the curve if the node follows it and all statements are further down.
   var following = factors.map(factor => own_curve(node, factor))
   var children = List<Solution>()
-  for child in node.children {
+  for done, child in node.children {
+    invariant children.size == done and following.size == factors.size
+    invariant every i in 0..done { is_solved(node.children[i], children[i], factors, limit) }
+    invariant every i, factor in factors {
+      following[i] == curve_up_to(node, children, factor, limit, done)
+    }
+
     (solution, curves) = solve_subtree(child, factors, limit)
-    for i in 0..factors.size { following[i] = curve.join(following[i], curves[i], limit) }
+    following = List.filled_by(factors.size, i => curve.join(following[i], curves[i], limit))
+    prove every factor in factors {
+      curve_up_to(node, children + [solution], factor, limit, done)
+        == curve_up_to(node, children, factor, limit, done)
+    } by {
+      later_children_are_ignored(node, children, solution, factor, limit, done)
+    }
+
     children.push(solution)
   }
 
@@ -41,9 +70,23 @@ fn own_curve(node: Node, factor: Factor) -> Curve { [miss(node, factor).abs()] }
 
 // Returns the best factor for each number of statements. In a tie, it's the one listed first.
 fn best_choices(factors: [Factor], following: [Curve]) -> List<Choice> {
+  require following.size == factors.size
+  claim are_best(result, factors, following, factors.size)
+
   var best = List<Choice>()
   for i, factor in factors {
+    invariant are_best(best, factors, following, i)
+
     for count, error in following[i] {
+      invariant count <= best.size
+      invariant every j in 0..i { is_floor(best, following[j]) }
+      invariant every k in 0..count { best[k].error <= following[i][k] }
+      invariant every k, choice in best {
+        any j in 0..=i {
+          factors[j] == choice.factor and k < following[j].size and following[j][k] == choice.error
+        }
+      }
+
       if count == best.size {
         best.push(Choice { factor, error })
       } else if error < best[count].error {
@@ -57,6 +100,8 @@ fn best_choices(factors: [Factor], following: [Curve]) -> List<Choice> {
 
 // Returns a subtree's curve, given its curve without a statement at its top.
 fn with_statement(silent: [i128], stated: [Choice], limit: Size) -> Curve {
+  claim result == lowered(silent, stated, limit)
+
   List.filled_by(min(max(silent.size, stated.size + 1), limit + 1), count => {
     if should_state(silent, stated, count) { stated[count - 1].error } else { silent[count] }
   })
@@ -69,14 +114,31 @@ fn should_state(silent: [i128], stated: [Choice], count: Size) -> Bool {
 }
 
 // Returns the best plan with at most `size` statements. Of equally good ones, it's the shortest.
-pub fn best_plan(root: Node, solution: Solution, limit: Size, size: Size) -> Plan {
-  count = curve.best_count(subtree_curve(root, solution, unchanged, limit), size)
-  subtree_plan(root, solution, unchanged, limit, count)
+pub fn Search.best_plan(self, size: Size) -> Plan {
+  require size <= @limit
+  claim plan.is_best(result, @root, @factors, size)
+
+  errors = subtree_curve(@root, @solution, unchanged, @limit)
+  count = curve.best_count(errors, size)
+  prove every rival: Plan {
+    if is_allowed(rival, @root, @factors) and size_of(rival) <= size {
+      size_of(rival) < errors.size and errors[size_of(rival)] <= error_of(rival, @root, unchanged)
+    }
+  } by {
+    no_plan_beats_the_curve(rival, @root, @solution, @factors, unchanged, @limit)
+  }
+
+  @subtree_plan(@root, @solution, unchanged, count)
 }
 
 fn subtree_curve(node: Node, solution: Solution, inherited: Factor, limit: Size) -> Curve {
+  claim result == curve_of(node, solution, inherited, limit)
+
   var silent = own_curve(node, inherited)
   for i, child in node.children {
+    invariant i <= solution.children.size
+    invariant silent == curve_up_to(node, solution.children, inherited, limit, i)
+
     silent = curve.join(silent, subtree_curve(child, solution.children[i], inherited, limit), limit)
   }
 
@@ -88,8 +150,12 @@ fn subtree_curve(node: Node, solution: Solution, inherited: Factor, limit: Size)
 data Steps { children: List<Curve>, joined: List<Curve> }
 
 fn steps_of(node: Node, solution: Solution, factor: Factor, limit: Size) -> Steps {
+  claim are_steps(result, node, solution, factor, limit, node.children.size)
+
   var steps = Steps { children: [], joined: [own_curve(node, factor)] }
   for i, child in node.children {
+    invariant are_steps(steps, node, solution, factor, limit, i)
+
     next = subtree_curve(child, solution.children[i], factor, limit)
     steps.joined.push(curve.join(steps.joined[i], next, limit))
     steps.children.push(next)
@@ -98,46 +164,72 @@ fn steps_of(node: Node, solution: Solution, factor: Factor, limit: Size) -> Step
   steps
 }
 
-// Returns how many of `count` statements each child gets, by undoing the joins from last to first.
-fn Steps.shares(self, count: Size) -> List<Size> {
-  var shares = List<Size>.filled(@children.size, 0), left = count
+// Shares out `count` statements among the children, by undoing the joins from last to first. The
+// first n children get `result[n]` of them in all.
+fn Steps.share_out(self, count: Size) -> List<Size> {
+  claim result.size == @children.size + 1 and result[@children.size] == count
+  claim every i in 0..@children.size { is_best_share(self, i, result[i], result[i + 1]) }
+
+  var used = List.filled(@children.size + 1, count)
   for i in reverse 0..@children.size {
-    shares[i] = curve.right_share(@joined[i], @children[i], left)
-    left -= shares[i]
+    invariant used.size == @children.size + 1 and used[@children.size] == count
+    invariant every j in i..@children.size { is_best_share(self, j, used[j], used[j + 1]) }
+
+    used[i] = used[i + 1] - curve.right_share(@joined[i], @children[i], used[i + 1])
   }
 
-  shares
+  used
 }
 
 // Returns the best plan for a subtree that has exactly `count` statements.
-fn subtree_plan(
+fn Search.subtree_plan(
+  self,
   node: Node,
   solution: Solution,
   inherited: Factor,
-  limit: Size,
   count: Size,
 ) -> Plan {
-  silent = steps_of(node, solution, inherited, limit)
+  spec errors = curve_of(node, solution, inherited, @limit)
+  proved require is_solved(node, solution, @factors, @limit) and count < errors.size
+  claim is_allowed(result, node, @factors) and size_of(result) == count
+  claim error_of(result, node, inherited) == errors[count]
+
+  silent = steps_of(node, solution, inherited, @limit)
   if not should_state(silent.joined[node.children.size], solution.stated, count) {
-    children = child_plans(node, solution, inherited, limit, silent.shares(count))
-    return Plan { factor: none, children }
+    return Plan { factor: none, children: @child_plans(node, solution, inherited, silent, count) }
   }
 
   factor = solution.stated[count - 1].factor
-  shares = steps_of(node, solution, factor, limit).shares(count - 1)
-  Plan { factor, children: child_plans(node, solution, factor, limit, shares) }
+  steps = steps_of(node, solution, factor, @limit)
+  Plan { factor, children: @child_plans(node, solution, factor, steps, count - 1) }
 }
 
-fn child_plans(
+// Returns the best plans for the children of a node that follows `factor`, with `count` statements
+// among them.
+fn Search.child_plans(
+  self,
   node: Node,
   solution: Solution,
   factor: Factor,
-  limit: Size,
-  shares: [Size],
+  steps: Steps,
+  count: Size,
 ) -> List<Plan> {
+  proved require is_solved(node, solution, @factors, @limit)
+  proved require are_steps(steps, node, solution, factor, @limit, node.children.size)
+  proved require count < steps.joined[node.children.size].size
+  claim result.size == node.children.size and result.sum(each => size_of(each)) == count
+  claim every i, child in node.children { is_allowed(result[i], child, @factors) }
+  claim error_up_to(result, node, factor, result.size) == steps.joined[result.size][count]
+
+  used = steps.share_out(count)
   var plans = List<Plan>()
   for i, child in node.children {
-    plans.push(subtree_plan(child, solution.children[i], factor, limit, shares[i]))
+    invariant plans.size == i and plans.sum(each => size_of(each)) == used[i]
+    invariant every j in 0..i { is_allowed(plans[j], node.children[j], @factors) }
+    invariant used[i] < steps.joined[i].size
+    invariant error_up_to(plans, node, factor, i) == steps.joined[i][used[i]]
+
+    plans.push(@subtree_plan(child, solution.children[i], factor, used[i + 1] - used[i]))
   }
 
   plans

@@ -13,7 +13,7 @@ fn statements(node: Node, chosen: Plan) -> List<Text> {
 }
 
 fn best(root: Node, factors: [Factor], size: Size) -> Text {
-  statements(root, best_plan(root, solve(root, factors, 9), 9, size)).join(" ")
+  statements(root, solve(root, factors, 9).best_plan(size)).join(" ")
 }
 
 const shop = branch("all", [

@@ -41,7 +41,7 @@ fn made_up_sales() -> List<Leaf> {
 fn main() {
   summaries = Summaries.new(made_up_sales(), 7)
   Console.print("statements        error")
-  for size in 0..=summaries.max_statements {
+  for size in 0..=summaries.max_statements() {
     error = summaries.best(size).totals.error.to_int(:half_even)
     Console.print("{size.text().pad_start(10)} {error.with_commas().pad_start(12)}")
   }
