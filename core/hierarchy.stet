@@ -35,6 +35,9 @@ pub data Node { name: Text, before: Int, after: Int, children: List<Node> }
 
 // Returns the root, which has no name. The order of the leaves makes no difference.
 pub fn build(leaves: [Leaf]) -> Node fails InvalidLeaves {
+  claim if succeeds { total_before(result) == leaves.sum(leaf => leaf.before) }
+  claim if succeeds { total_after(result) == leaves.sum(leaf => leaf.after) }
+
   var total: i128 = 0
   for leaf in leaves {
     if leaf.path.size > max_path_size { fail :path_too_long(leaf.path) }
@@ -49,6 +52,11 @@ pub fn build(leaves: [Leaf]) -> Node fails InvalidLeaves {
 
 // The leaves are sorted by path, and their paths all begin with the same `depth` names.
 fn subtree(name: Str, leaves: [Leaf], depth: Size) -> Node fails InvalidLeaves {
+  decreases max_path_size - depth
+  require depth <= max_path_size
+  claim if succeeds { total_before(result) == leaves.sum(leaf => leaf.before) }
+  claim if succeeds { total_after(result) == leaves.sum(leaf => leaf.after) }
+
   // A path sorts before those that extend it, so if any path ends here, the first one does.
   if leaves.first() is some(leaf) and leaf.path.size == depth {
     other = leaves.get(1)
@@ -60,6 +68,9 @@ fn subtree(name: Str, leaves: [Leaf], depth: Size) -> Node fails InvalidLeaves {
 
   var children = List<Node>(), start = 0
   while start < leaves.size {
+    invariant children.sum(child => total_before(child)) == leaves[..start].sum(leaf => leaf.before)
+    invariant children.sum(child => total_after(child)) == leaves[..start].sum(leaf => leaf.after)
+
     child_name = leaves[start].path[depth]
     var end = start + 1
     while end < leaves.size and leaves[end].path[depth] == child_name { end += 1 }
@@ -68,4 +79,12 @@ fn subtree(name: Str, leaves: [Leaf], depth: Size) -> Node fails InvalidLeaves {
   }
 
   Node { name, before: 0, after: 0, children }
+}
+
+pub spec fn total_before(node: Node) -> Int {
+  node.before + node.children.sum(child => total_before(child))
+}
+
+pub spec fn total_after(node: Node) -> Int {
+  node.after + node.children.sum(child => total_after(child))
 }

@@ -1,6 +1,6 @@
 // Turns a plan into what a caller reads: nested statements, each with its share of the change.
-import ./hierarchy { Node }
-import ./plan { Factor, Plan, unchanged }
+import ./hierarchy { Node, total_after, total_before }
+import ./plan { Factor, Plan, error_of, error_up_to, size_of, unchanged }
 import ./totals { Amount, Totals }
 import ./wording
 
@@ -13,6 +13,7 @@ pub type Statement {
   pub readonly totals: Totals,
   pub readonly exceptions: List<Statement>,
 }
+  claim follows(@totals, @factor)
 
 // A leaf that the summary doesn't get exactly right. `unexplained` is positive if it ended up
 // higher than the summary says.
@@ -30,6 +31,10 @@ pub type Summary {
   // The largest come first, whether they're too high or too low.
   pub readonly misses: List<Miss>,
 }
+  claim @size == @statements.sum(statement => count_within(statement))
+  claim follows(@uncovered, unchanged)
+  claim adds_up(@totals, @uncovered, @statements)
+  claim @totals.unexplained.units == @misses.sum(each => each.unexplained.units)
 
 pub Statement is Equal
 pub Summary is Equal
@@ -72,6 +77,8 @@ fn nearest_factor(statements: [Statement], path: [Text], inherited: Factor) -> F
 }
 
 pub fn of_plan(root: Node, chosen: Plan) -> Summary {
+  claim reports(result, chosen, root)
+
   var path = List<Text>(), misses = List<Miss>()
   Part { statements, size, whole, uncovered } =
     describe(root, chosen, unchanged, edit path, edit misses)
@@ -91,12 +98,31 @@ fn describe(
   edit path: List<Text>,
   edit misses: List<Miss>,
 ) -> Part {
+  require chosen.children.size == node.children.size
+  claim result.size == result.statements.sum(statement => count_within(statement))
+  claim result.size == size_of(chosen)
+    and result.whole.error.units == error_of(chosen, node, inherited)
+  claim result.whole.before == total_before(node) and result.whole.after == total_after(node)
+  claim follows(result.uncovered, inherited)
+    and adds_up(result.whole, result.uncovered, result.statements)
+  claim misses.sum(each => each.unexplained.units)
+    == (old misses).sum(each => each.unexplained.units) + result.whole.unexplained.units
+
   factor = chosen.factor else inherited
   own = totals.of_node(node, factor)
   if own.unexplained != 0 { misses.push(Miss { path, unexplained: own.unexplained }) }
 
   var statements = List<Statement>(), size = 0, whole = own, following = own
   for i, child in node.children {
+    invariant size == statements.sum(statement => count_within(statement))
+    invariant size == chosen.children[..i].sum(each => size_of(each))
+    invariant whole.error.units == error_up_to(chosen.children, node, factor, i)
+    invariant whole.before == node.before + node.children[..i].sum(each => total_before(each))
+    invariant whole.after == node.after + node.children[..i].sum(each => total_after(each))
+    invariant follows(following, factor) and adds_up(whole, following, statements)
+    invariant misses.sum(each => each.unexplained.units)
+      == (old misses).sum(each => each.unexplained.units) + whole.unexplained.units
+
     path.push(child.name)
     below = describe(child, chosen.children[i], factor, edit path, edit misses)
     _ = path.pop()
@@ -112,4 +138,38 @@ fn describe(
 
   statement = Statement { path, factor, totals: following, exceptions: statements }
   Part { statements: [statement], size: size + 1, whole, uncovered: totals.empty() }
+}
+
+// Whether a summary gives this plan's size and error, and this tree's figures.
+pub spec fn reports(summary: Summary, chosen: Plan, root: Node) -> Bool {
+  summary.size == size_of(chosen)
+    and summary.totals.error.units == error_of(chosen, root, unchanged)
+    and summary.totals.before == total_before(root)
+    and summary.totals.after == total_after(root)
+}
+
+// Whether what's explained is just what this factor predicts.
+spec fn follows(group: Totals, factor: Factor) -> Bool {
+  group.explained.units == group.before * (factor.units - 10_000)
+}
+
+// Whether the statements and the leaves outside them account for all of the whole.
+spec fn adds_up(whole: Totals, uncovered: Totals, statements: [Statement]) -> Bool {
+  whole.explained.units
+      == uncovered.explained.units + statements.sum(each => explained_within(each))
+    and whole.unexplained.units
+      == uncovered.unexplained.units + statements.sum(each => unexplained_within(each))
+}
+
+// These three cover a statement and all that's nested in it.
+spec fn count_within(statement: Statement) -> Int {
+  1 + statement.exceptions.sum(each => count_within(each))
+}
+
+spec fn explained_within(statement: Statement) -> Int {
+  statement.totals.explained.units + statement.exceptions.sum(each => explained_within(each))
+}
+
+spec fn unexplained_within(statement: Statement) -> Int {
+  statement.totals.unexplained.units + statement.exceptions.sum(each => unexplained_within(each))
 }

@@ -15,11 +15,17 @@ pub type Totals {
   // The sum of how far each leaf is from its prediction, so nothing cancels out.
   pub readonly error: Amount = 0,
 }
+  claim @explained.units + @unexplained.units == (@after - @before) * 10_000
+  claim @unexplained.units.abs() <= @error.units
 
 pub Totals is Equal
 
 // The real change, which is exactly `explained + unexplained`.
-pub fn Totals.change(self) -> Amount { Amount(@after - @before) }
+pub fn Totals.change(self) -> Amount {
+  claim result == @explained + @unexplained
+
+  Amount(@after - @before)
+}
 
 // The totals of no leaves.
 pub fn empty() -> Totals { Totals {} }
