@@ -29,6 +29,10 @@ pub fn summarize(
   max_statements: Size,
   factors: [Factor] = default_factors,
 ) -> Summary fails InvalidLeaves {
+  claim if succeeds and hierarchy.build(leaves) returns root {
+    summary.is_best(result, root, factors, max_statements)
+  }
+
   Summaries.new(leaves, max_statements, factors).best(max_statements)
 }
 
@@ -40,6 +44,11 @@ pub fn Summaries.new(
   max_statements: Size,
   factors: [Factor] = default_factors,
 ) -> Summaries fails InvalidLeaves {
+  claim if succeeds { result.solved.root == hierarchy.build(leaves) }
+  claim if succeeds {
+    result.solved.factors == factors and result.max_statements() == max_statements
+  }
+
   Summaries { solved: search.solve(hierarchy.build(leaves), factors, max_statements) }
 }
 
@@ -48,6 +57,7 @@ pub fn Summaries.max_statements(self) -> Size { @solved.limit }
 // Returns the best summary with at most `size` statements. It has fewer if more wouldn't help.
 pub fn Summaries.best(self, size: Size) -> Summary {
   require size <= @max_statements()
+  claim summary.is_best(result, @solved.root, @solved.factors, size)
 
   summary.of_plan(@solved.root, @solved.best_plan(size))
 }

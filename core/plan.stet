@@ -35,6 +35,21 @@ pub spec fn size_of(candidate: Plan) -> Int {
   Int(candidate.factor is not none) + candidate.children.sum(child => size_of(child))
 }
 
+pub spec data Pick { path: List<Text>, factor: Factor }
+
+// Lists the statements in the plan for the subtree at `path`, each before those below it.
+pub spec fn picks_of(candidate: Plan, node: Node, path: [Text]) -> [Pick] {
+  below = picks_up_to(candidate.children, node, path, node.children.size)
+  if candidate.factor is some(factor) { [Pick { path, factor }] + below } else { below }
+}
+
+// The same, for just a node's first `count` children.
+pub spec fn picks_up_to(plans: [Plan], node: Node, path: [Text], count: Int) -> [Pick] {
+  if not (0 < count <= min(node.children.size, plans.size)) { return [] }
+  child = node.children[count - 1]
+  picks_up_to(plans, node, path, count - 1) + picks_of(plans[count - 1], child, path + [child.name])
+}
+
 // The sum of how far each leaf is from its prediction, in ten-thousandths. A leaf follows the
 // nearest statement at or above it, or else the factor that the subtree inherits.
 pub spec fn error_of(candidate: Plan, node: Node, inherited: Factor) -> Int {

@@ -1,6 +1,6 @@
 // Turns a plan into what a caller reads: nested statements, each with its share of the change.
 import ./hierarchy { Node, total_after, total_before }
-import ./plan { Factor, Plan, error_of, error_up_to, size_of, unchanged }
+import ./plan { Factor, Pick, Plan, error_of, error_up_to, size_of, unchanged }
 import ./totals { Amount, Totals }
 import ./wording
 
@@ -99,6 +99,7 @@ fn describe(
   edit misses: List<Miss>,
 ) -> Part {
   require chosen.children.size == node.children.size
+  claim path == old path and picks_in(result.statements) == plan.picks_of(chosen, node, path)
   claim result.size == result.statements.sum(statement => count_within(statement))
   claim result.size == size_of(chosen)
     and result.whole.error.units == error_of(chosen, node, inherited)
@@ -114,6 +115,8 @@ fn describe(
 
   var statements = List<Statement>(), size = 0, whole = own, following = own
   for i, child in node.children {
+    invariant path == old path
+      and picks_in(statements) == plan.picks_up_to(chosen.children, node, path, i)
     invariant size == statements.sum(statement => count_within(statement))
     invariant size == chosen.children[..i].sum(each => size_of(each))
     invariant whole.error.units == error_up_to(chosen.children, node, factor, i)
@@ -140,12 +143,30 @@ fn describe(
   Part { statements: [statement], size: size + 1, whole, uncovered: totals.empty() }
 }
 
-// Whether a summary gives this plan's size and error, and this tree's figures.
-pub spec fn reports(summary: Summary, chosen: Plan, root: Node) -> Bool {
-  summary.size == size_of(chosen)
+// Whether a summary is a true report of a best plan. proved.stet draws the consequences.
+pub spec fn is_best(summary: Summary, root: Node, factors: [Factor], size: Size) -> Bool {
+  any chosen: Plan {
+    plan.is_best(chosen, root, factors, size) and reports(summary, chosen, root)
+  }
+}
+
+// Whether a summary gives this plan's statements and error, and this tree's figures.
+spec fn reports(summary: Summary, chosen: Plan, root: Node) -> Bool {
+  picks_in(summary.statements) == plan.picks_of(chosen, root, [])
+    and summary.size == size_of(chosen)
     and summary.totals.error.units == error_of(chosen, root, unchanged)
     and summary.totals.before == total_before(root)
     and summary.totals.after == total_after(root)
+}
+
+// Lists these statements, each followed by its exceptions.
+pub spec fn picks_in(statements: [Statement]) -> [Pick] {
+  statements.flat_map(each => picks_within(each))
+}
+
+spec fn picks_within(statement: Statement) -> [Pick] {
+  [Pick { path: statement.path, factor: statement.factor }]
+    + statement.exceptions.flat_map(each => picks_within(each))
 }
 
 // Whether what's explained is just what this factor predicts.
