@@ -44,7 +44,6 @@ fn solve_subtree(node: Node, factors: [Factor], limit: Size) -> (Solution, List<
   var children = List<Solution>()
   for done, child in node.children {
     invariant children.size == done and following.size == factors.size
-    invariant every i in 0..done { is_solved(node.children[i], children[i], factors, limit) }
     invariant every i, factor in factors {
       following[i] == curve_up_to(node, children, factor, limit, done)
     }
@@ -75,18 +74,7 @@ fn best_choices(factors: [Factor], following: [Curve]) -> List<Choice> {
 
   var best = List<Choice>()
   for i, factor in factors {
-    invariant are_best(best, factors, following, i)
-
     for count, error in following[i] {
-      invariant count <= best.size
-      invariant every j in 0..i { is_floor(best, following[j]) }
-      invariant every k in 0..count { best[k].error <= following[i][k] }
-      invariant every k, choice in best {
-        any j in 0..=i {
-          factors[j] == choice.factor and k < following[j].size and following[j][k] == choice.error
-        }
-      }
-
       if count == best.size {
         best.push(Choice { factor, error })
       } else if error < best[count].error {
@@ -136,7 +124,6 @@ fn subtree_curve(node: Node, solution: Solution, inherited: Factor, limit: Size)
 
   var silent = own_curve(node, inherited)
   for i, child in node.children {
-    invariant i <= solution.children.size
     invariant silent == curve_up_to(node, solution.children, inherited, limit, i)
 
     silent = curve.join(silent, subtree_curve(child, solution.children[i], inherited, limit), limit)
@@ -172,9 +159,6 @@ fn Steps.share_out(self, count: Size) -> List<Size> {
 
   var used = List.filled(@children.size + 1, count)
   for i in reverse 0..@children.size {
-    invariant used.size == @children.size + 1 and used[@children.size] == count
-    invariant every j in i..@children.size { is_best_share(self, j, used[j], used[j + 1]) }
-
     used[i] = used[i + 1] - curve.right_share(@joined[i], @children[i], used[i + 1])
   }
 
@@ -225,8 +209,6 @@ fn Search.child_plans(
   var plans = List<Plan>()
   for i, child in node.children {
     invariant plans.size == i and plans.sum(each => size_of(each)) == used[i]
-    invariant every j in 0..i { is_allowed(plans[j], node.children[j], @factors) }
-    invariant used[i] < steps.joined[i].size
     invariant error_up_to(plans, node, factor, i) == steps.joined[i][used[i]]
 
     plans.push(@subtree_plan(child, solution.children[i], factor, used[i + 1] - used[i]))

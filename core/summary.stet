@@ -117,12 +117,10 @@ fn describe(
   for i, child in node.children {
     invariant path == old path
       and picks_in(statements) == plan.picks_up_to(chosen.children, node, path, i)
-    invariant size == statements.sum(statement => count_within(statement))
     invariant size == chosen.children[..i].sum(each => size_of(each))
     invariant whole.error.units == error_up_to(chosen.children, node, factor, i)
     invariant whole.before == node.before + node.children[..i].sum(each => total_before(each))
     invariant whole.after == node.after + node.children[..i].sum(each => total_after(each))
-    invariant follows(following, factor) and adds_up(whole, following, statements)
     invariant misses.sum(each => each.unexplained.units)
       == (old misses).sum(each => each.unexplained.units) + whole.unexplained.units
 
