@@ -146,3 +146,18 @@ test "no summary fits better when exceptions are nested" (seed: u64) {
 
   expect_best(leaves, factors, 3)
 }
+
+type Paths = List<Names> where it.size <= 4
+
+test "leaves are refused exactly when one's path is at or below another's" (paths: Paths) {
+  all_leaves =
+    paths.map(names => Leaf { path: names.map(name => Text(name.name)), before: 1, after: 2 })
+  var apart = List<Leaf>()
+  for leaf in all_leaves { add_if_apart(edit apart, leaf) }
+
+  if apart.size == all_leaves.size {
+    expect branches.summarize(all_leaves, 1) succeeds
+  } else {
+    expect branches.summarize(all_leaves, 1) fails :repeated_path(_) | :leaf_is_also_branch(_)
+  }
+}
