@@ -76,3 +76,5 @@ test "a summary prints with its exceptions indented" {
 }
 
 expect "{summarize(shop, 0)}" == "change -142: explained 0, unexplained -142, error 468"
+
+expect "{summarize(shop, 3).misses[0]}" == "drinks / juice -5"

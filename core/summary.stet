@@ -44,6 +44,11 @@ pub Statement is Shown {
   fn text(self) -> Text { "{wording.place(@path)} {wording.growth(@factor)}" }
 }
 
+// Such as "drinks / juice -5".
+pub Miss is Shown {
+  fn text(self) -> Text { "{wording.place(@path)} {wording.signed(@unexplained)}" }
+}
+
 // A line for each statement with the change that it explains, and then one for the totals.
 pub Summary is Shown {
   fn text(self) -> Text {

@@ -48,7 +48,5 @@ fn main() {
 
   story = summaries.best(5)
   Console.print("\n{story}\n\nThe largest misses:")
-  for miss in story.misses.first_items(3) {
-    Console.print("  {miss.path.join(" / ")}: {miss.unexplained.to_int(:half_even)}")
-  }
+  for miss in story.misses.first_items(3) { Console.print("  {miss}") }
 }
