@@ -12,3 +12,13 @@
 4. The explained and the unexplained change add up exactly to the real change.
 5. Each leaf is counted once, and follows the nearest statement at or above it.
 6. No statement is padding: a shorter summary would fit worse.
+
+## Other rules that a user would notice
+- The order of the leaves makes no difference to the summary. Names are compared exactly, byte by byte.
+- If a statement fits equally well on a branch or further down, it goes further down, so a branch with one child is never named in place of that child.
+- Between equally good factors, the one that's listed first wins. Between equally good siblings, it's the one whose name sorts first.
+- Statements are listed in order of path, and so are misses of equal magnitude. A leaf that's predicted exactly isn't a miss.
+- A factor may be negative, for figures that changed sign. With no factors or no leaves, the summary has no statements.
+- "Up" and "down" describe the factor, so a loss that doubles is "up 100%".
+- A single leaf may have an empty path, and is then the whole hierarchy.
+- In printed text, a control character in a name is replaced with U+FFFD.
