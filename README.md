@@ -52,7 +52,7 @@ The `default_factors` are 0 to 2 in steps of 0.05, and then 2.5, 3, 4, 5 and 10.
 
 A search fails with `InvalidLeaves` if two leaves have the same path, a leaf has others below it, a path has over 1,000 names, or the magnitudes of all the figures add up to over 400 trillion.
 
-Time grows with nodes × factors × statements. With the default factors and five statements, 4,000 leaves take about 30 ms, and a million take about 5 s and 700 MB. Allowing 4,000 statements about 4,000 leaves takes a few seconds.
+Time grows with nodes × factors × statements. With the default factors and five statements, 4,000 leaves take about 30 ms, and a million take about 6 s and 700 MB. Allowing 4,000 statements about 4,000 leaves takes a few seconds.
 
 ## What's proved
 
