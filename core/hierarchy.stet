@@ -1,4 +1,5 @@
 // Checks a flat list of leaves, and arranges it as a tree.
+import printf
 
 // A summary's amounts have four decimal places in 64 bits, which reach 922 trillion. An amount can
 // be up to twice the sum of the figures' magnitudes, so that sum is limited to this.
@@ -21,13 +22,16 @@ pub type InvalidLeaves =
 InvalidLeaves is Shown {
   fn text(self) -> Text {
     match self {
-      :repeated_path(path) => "two leaves have the path {path}"
-      :leaf_is_also_branch(path) => "{path} is a leaf, but has other leaves below it"
+      :repeated_path(path) => "two leaves have the path {printable(path)}"
+      :leaf_is_also_branch(path) => "{printable(path)} is a leaf, but has other leaves below it"
       :path_too_long(path) => "a path has {path.size} names, and the limit is {max_path_size}"
       :total_too_large => "the figures add up to more than {max_total}, so use a larger unit"
     }
   }
 }
+
+// Printing a list escapes some control characters, but passes others on.
+fn printable(path: [Text]) -> List<Text> { path.map(name => printf.replace_control_chars(name)) }
 
 // A node's figures are its own and not its children's, so a branch's are both 0. The children are
 // in order of name.

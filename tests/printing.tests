@@ -1,0 +1,39 @@
+// Names come from the caller's data, so no text that's printed may pass on a character that could
+// start a line, or move a terminal's cursor.
+import branches { Leaf, summarize }
+
+// A line break, a return, a tab, an escape, a delete, a next-line and a change of direction.
+const controls = ["\n", "\r", "\t", "\u{1b}", "\u{7f}", "\u{85}", "\u{202e}"]
+
+fn leaf(path: [Text], before: Int, after: Int) -> Leaf { Leaf { path, before, after } }
+
+test "a control character is replaced in a summary, a statement and a miss" {
+  control = controls[each(0..controls.size)]
+  story = summarize([leaf(["hot{control}drinks", "tea{control}"], 100, 201)], 1)
+  expect "{story.statements[0]}" == "hot\u{fffd}drinks / tea\u{fffd} up 100%"
+  expect "{story.misses[0]}" == "hot\u{fffd}drinks / tea\u{fffd} +1"
+  expect "{story}" == """
+    hot\u{fffd}drinks / tea\u{fffd} up 100% (+100)
+    change +101: explained +100, unexplained +1, error 1
+    """
+}
+
+fn refusal(leaves: [Leaf]) -> Text {
+  _ = summarize(leaves, 1) catch e { return "{e}" }
+  panic("the leaves weren't refused")
+}
+
+test "a control character is replaced in a refusal" {
+  name = "tea{controls[each(0..controls.size)]}"
+  expect refusal([leaf([name], 1, 1), leaf([name], 1, 1)])
+    == "two leaves have the path [\"tea\u{fffd}\"]"
+  expect refusal([leaf([name], 1, 1), leaf([name, "green"], 1, 1)])
+    == "[\"tea\u{fffd}\"] is a leaf, but has other leaves below it"
+}
+
+test "a refusal for size gives the limit" {
+  expect refusal([leaf(List.filled(1_001, Text("a")), 1, 1)])
+    == "a path has 1001 names, and the limit is 1000"
+  expect refusal([leaf(["a"], 400_000_000_000_000, 1)])
+    == "the figures add up to more than 400000000000000, so use a larger unit"
+}
