@@ -1,6 +1,8 @@
 // Checks a flat list of leaves, and arranges it as a tree.
 import printf
 
+part hierarchy_proofs
+
 // A summary's amounts have four decimal places in 64 bits, which reach 922 trillion. An amount can
 // be up to twice the sum of the figures' magnitudes, so that sum is limited to this.
 pub const max_total = 400_000_000_000_000
@@ -39,6 +41,7 @@ pub data Node { name: Text, before: Int, after: Int, children: List<Node> }
 
 // Returns the root, which has no name. The order of the leaves makes no difference.
 pub fn build(leaves: [Leaf]) -> Node fails InvalidLeaves {
+  claim if succeeds { is_tree_of(result, [], leaves) }
   claim if succeeds { total_before(result) == leaves.sum(leaf => leaf.before) }
   claim if succeeds { total_after(result) == leaves.sum(leaf => leaf.after) }
 
@@ -51,13 +54,18 @@ pub fn build(leaves: [Leaf]) -> Node fails InvalidLeaves {
 
   var sorted = copy leaves
   sorted.sort_with((a, b) => a.path < b.path)
-  subtree("", sorted, 0)
+  root = subtree("", sorted, 0, proof_only([]))
+  proof order_is_ignored(root, sorted, leaves)
+  root
 }
 
-// The leaves are sorted by path, and their paths all begin with the same `depth` names.
-fn subtree(name: Str, leaves: [Leaf], depth: Size) -> Node fails InvalidLeaves {
+// Returns the node at `path`, given the leaves at or below it.
+fn subtree(name: Str, leaves: [Leaf], depth: Size, path: ProofOnly<List<Text>>) -> Node
+    fails InvalidLeaves {
   decreases max_path_size - depth
   require depth <= max_path_size
+  proved require path.size == depth and are_in_order_under(leaves, path)
+  claim if succeeds { result.name == name and is_tree_of(result, path, leaves) }
   claim if succeeds { total_before(result) == leaves.sum(leaf => leaf.before) }
   claim if succeeds { total_after(result) == leaves.sum(leaf => leaf.after) }
 
@@ -70,19 +78,66 @@ fn subtree(name: Str, leaves: [Leaf], depth: Size) -> Node fails InvalidLeaves {
     fail :leaf_is_also_branch(leaf.path)
   }
 
+  proof names_are_in_order(leaves, path)
   var children = List<Node>(), start = 0
   while start < leaves.size {
+    invariant children.strictly_sorted((a, b) => a.name < b.name)
+    invariant every child in children { is_tree_of(child, path + [child.name], leaves) }
+    invariant every i in 0..start { children.any(child => child.name == leaves[i].path[depth]) }
+    invariant if start < leaves.size {
+      every child in children { child.name < leaves[start].path[depth] }
+    }
+
+    invariant every i in 0..start {
+      every j in start..leaves.size { leaves[i].path[depth] < leaves[j].path[depth] }
+    }
+
     invariant children.sum(child => total_before(child)) == leaves[..start].sum(leaf => leaf.before)
     invariant children.sum(child => total_after(child)) == leaves[..start].sum(leaf => leaf.after)
 
     child_name = leaves[start].path[depth]
     var end = start + 1
-    while end < leaves.size and leaves[end].path[depth] == child_name { end += 1 }
-    children.push(subtree(child_name, leaves[start..end], depth + 1))
+    while end < leaves.size and leaves[end].path[depth] == child_name {
+      invariant every i in start..end { leaves[i].path[depth] == child_name }
+
+      end += 1
+    }
+
+    proof run_is_a_branch(leaves, path, child_name, start, end)
+    child = subtree(child_name, leaves[start..end], depth + 1, proof_only(path + [child_name]))
+    proof other_leaves_are_ignored(child, path + [child_name], leaves[start..end], leaves)
+    children.push(child)
     start = end
   }
 
   Node { name, before: 0, after: 0, children }
+}
+
+// Whether `node` is the subtree at `path` in the hierarchy that these leaves describe. Following a
+// leaf's path leads to just one node, which holds that leaf's figures and no other's.
+pub spec fn is_tree_of(node: Node, path: [Text], leaves: [Leaf]) -> Bool {
+  own = leaves_at(leaves, path)
+  own.size <= 1
+    and node.before == own.sum(leaf => leaf.before)
+    and node.after == own.sum(leaf => leaf.after)
+    and node.children.strictly_sorted((a, b) => a.name < b.name)
+    and (every leaf in leaves {
+      if is_under(leaf.path, path) and leaf.path.size > path.size {
+        node.children.any(child => child.name == leaf.path[path.size])
+      }
+    })
+    and every child in node.children { is_tree_of(child, path + [child.name], leaves) }
+}
+
+// Whether `path` is at or below `ancestor`.
+pub spec fn is_under(path: [Text], ancestor: [Text]) -> Bool { ancestor.is_prefix_of(path) }
+
+pub spec fn leaves_at(leaves: [Leaf], path: [Text]) -> [Leaf] {
+  leaves.filter(leaf => leaf.path == path)
+}
+
+pub spec fn leaves_under(leaves: [Leaf], path: [Text]) -> [Leaf] {
+  leaves.filter(leaf => is_under(leaf.path, path))
 }
 
 pub spec fn total_before(node: Node) -> Int {

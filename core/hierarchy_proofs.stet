@@ -1,0 +1,85 @@
+// Why `build` puts each leaf in its place. Sorting brings each branch's leaves together, and a
+// subtree depends only on the leaves that are under it.
+part of hierarchy
+
+spec fn are_in_order_under(leaves: [Leaf], path: [Text]) -> Bool {
+  leaves.sorted((a, b) => a.path < b.path) and every leaf in leaves { is_under(leaf.path, path) }
+}
+
+// A path is under a child if it's under the parent, and has the child's name next.
+pub proof fn under_child(path: [Text], parent: [Text], name: Text) {
+  claim is_under(path, parent + [name])
+    == (is_under(path, parent) and path.size > parent.size and path[parent.size] == name)
+}
+
+proof fn names_are_in_order(leaves: [Leaf], path: [Text]) {
+  require are_in_order_under(leaves, path)
+  require leaves.size == 0 or leaves[0].path.size != path.size
+  claim every leaf in leaves { leaf.path.size > path.size }
+  claim every j in 0..leaves.size {
+    every i in 0..j { leaves[i].path[path.size] <= leaves[j].path[path.size] }
+  }
+}
+
+proof fn run_is_a_branch(leaves: [Leaf], path: [Text], name: Text, start: Int, end: Int) {
+  require are_in_order_under(leaves, path) and 0 <= start <= end <= leaves.size
+  require every i, leaf in leaves {
+    leaf.path.size > path.size and (leaf.path[path.size] == name) == (start <= i < end)
+  }
+
+  spec branch = path + [name]
+  claim are_in_order_under(leaves[start..end], branch)
+  claim leaves_under(leaves, branch) == leaves_under(leaves[start..end], branch)
+
+  prove every i, leaf in leaves { is_under(leaf.path, branch) == (start <= i < end) } by {
+    under_child(leaf.path, path, name)
+  }
+
+  prove leaves == leaves[..start] + leaves[start..end] + leaves[end..]
+  filter_none(leaves[..start], leaf => is_under(leaf.path, branch))
+  filter_none(leaves[end..], leaf => is_under(leaf.path, branch))
+}
+
+proof fn order_is_ignored(root: Node, a: [Leaf], b: [Leaf]) {
+  require is_tree_of(root, [], a) and is_permutation(a, b)
+  claim is_tree_of(root, [], b)
+
+  filter_all(a, leaf => is_under(leaf.path, []))
+  filter_all(b, leaf => is_under(leaf.path, []))
+  other_leaves_are_ignored(root, [], a, b)
+}
+
+proof fn other_leaves_are_ignored(node: Node, path: [Text], a: [Leaf], b: [Leaf]) {
+  require is_tree_of(node, path, a)
+  require is_permutation(leaves_under(a, path), leaves_under(b, path))
+  claim is_tree_of(node, path, b)
+
+  at_is_under(a, path)
+  at_is_under(b, path)
+  permutation_filter(leaves_under(a, path), leaves_under(b, path), leaf => leaf.path == path)
+  prove is_permutation(leaves_at(a, path), leaves_at(b, path))
+  prove every leaf in b {
+    if is_under(leaf.path, path) { a.has(leaf) }
+  }
+
+  prove every child in node.children { is_tree_of(child, path + [child.name], b) } by {
+    branch = path + [child.name]
+    child_is_under(a, path, child.name)
+    child_is_under(b, path, child.name)
+    permutation_filter(
+      leaves_under(a, path),
+      leaves_under(b, path),
+      leaf => is_under(leaf.path, branch),
+    )
+    other_leaves_are_ignored(child, branch, a, b)
+  }
+}
+
+proof fn at_is_under(leaves: [Leaf], path: [Text]) {
+  claim leaves_at(leaves_under(leaves, path), path) == leaves_at(leaves, path)
+}
+
+proof fn child_is_under(leaves: [Leaf], path: [Text], name: Text) {
+  claim leaves_under(leaves_under(leaves, path), path + [name])
+    == leaves_under(leaves, path + [name])
+}
