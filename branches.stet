@@ -29,6 +29,7 @@ pub fn summarize(
   max_statements: Size,
   factors: [Factor] = default_factors,
 ) -> Summary fails InvalidLeaves {
+  claim succeeds == hierarchy.are_valid(leaves)
   claim if succeeds and hierarchy.build(leaves) returns root {
     summary.is_best(result, root, factors, max_statements)
   }
@@ -44,6 +45,7 @@ pub fn Summaries.new(
   max_statements: Size,
   factors: [Factor] = default_factors,
 ) -> Summaries fails InvalidLeaves {
+  claim succeeds == hierarchy.are_valid(leaves)
   claim if succeeds { result.solved.root == hierarchy.build(leaves) }
   claim if succeeds {
     result.solved.factors == factors and result.max_statements() == max_statements

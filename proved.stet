@@ -5,6 +5,18 @@ import ./core/hierarchy { Node }
 import ./core/plan { Plan, error_of, is_allowed, picks_of, picks_up_to, size_of, unchanged }
 import ./core/summary { picks_in }
 
+// The limits are written out, so that a change to them has to be meant.
+pub fn only_invalid_leaves_are_refused(leaves: [Leaf], size: Size, factors: [Factor]) {
+  claim fails
+    == (leaves.sum(leaf => leaf.before.abs() + leaf.after.abs()) > 400_000_000_000_000
+      or leaves.any(leaf => leaf.path.size > 1_000)
+      or any i, a in leaves {
+        any j, b in leaves { i != j and a.path.is_prefix_of(b.path) }
+      })
+
+  _ = summarize(leaves, size, factors)
+}
+
 pub proof fn stays_within_what_is_allowed(leaves: [Leaf], size: Size, factors: [Factor]) {
   claim if summarize(leaves, size, factors) returns story {
     story.size <= size and every pick in picks_in(story.statements) { factors.has(pick.factor) }

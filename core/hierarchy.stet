@@ -41,12 +41,15 @@ pub data Node { name: Text, before: Int, after: Int, children: List<Node> }
 
 // Returns the root, which has no name. The order of the leaves makes no difference.
 pub fn build(leaves: [Leaf]) -> Node fails InvalidLeaves {
+  claim succeeds == are_valid(leaves)
   claim if succeeds { is_tree_of(result, [], leaves) }
   claim if succeeds { total_before(result) == leaves.sum(leaf => leaf.before) }
   claim if succeeds { total_after(result) == leaves.sum(leaf => leaf.after) }
 
   var total: i128 = 0
-  for leaf in leaves {
+  for i, leaf in leaves {
+    invariant total == leaves[..i].sum(each => magnitude(each)) and total <= max_total
+
     if leaf.path.size > max_path_size { fail :path_too_long(leaf.path) }
     total += i128(leaf.before).abs() + i128(leaf.after).abs()
     if total > max_total { fail :total_too_large }
@@ -65,6 +68,7 @@ fn subtree(name: Str, leaves: [Leaf], depth: Size, path: ProofOnly<List<Text>>) 
   decreases max_path_size - depth
   require depth <= max_path_size
   proved require path.size == depth and are_in_order_under(leaves, path)
+  claim succeeds == are_apart(leaves)
   claim if succeeds { result.name == name and is_tree_of(result, path, leaves) }
   claim if succeeds { total_before(result) == leaves.sum(leaf => leaf.before) }
   claim if succeeds { total_after(result) == leaves.sum(leaf => leaf.after) }
@@ -81,6 +85,7 @@ fn subtree(name: Str, leaves: [Leaf], depth: Size, path: ProofOnly<List<Text>>) 
   proof names_are_in_order(leaves, path)
   var children = List<Node>(), start = 0
   while start < leaves.size {
+    invariant are_apart(leaves[..start])
     invariant children.strictly_sorted((a, b) => a.name < b.name)
     invariant every child in children { is_tree_of(child, path + [child.name], leaves) }
     invariant every i in 0..start { children.any(child => child.name == leaves[i].path[depth]) }
@@ -104,6 +109,7 @@ fn subtree(name: Str, leaves: [Leaf], depth: Size, path: ProofOnly<List<Text>>) 
     }
 
     proof run_is_a_branch(leaves, path, child_name, start, end)
+    proof branches_are_apart(leaves, depth, start, end)
     child = subtree(child_name, leaves[start..end], depth + 1, proof_only(path + [child_name]))
     proof other_leaves_are_ignored(child, path + [child_name], leaves[start..end], leaves)
     children.push(child)
@@ -111,6 +117,22 @@ fn subtree(name: Str, leaves: [Leaf], depth: Size, path: ProofOnly<List<Text>>) 
   }
 
   Node { name, before: 0, after: 0, children }
+}
+
+// Whether these leaves form a hierarchy, and are within the limits.
+pub spec fn are_valid(leaves: [Leaf]) -> Bool {
+  are_apart(leaves)
+    and leaves.sum(leaf => magnitude(leaf)) <= max_total
+    and every leaf in leaves { leaf.path.size <= max_path_size }
+}
+
+spec fn magnitude(leaf: Leaf) -> Int { leaf.before.abs() + leaf.after.abs() }
+
+// Whether no leaf is at or below another.
+spec fn are_apart(leaves: [Leaf]) -> Bool {
+  every i, a in leaves {
+    every j, b in leaves { i == j or not is_under(a.path, b.path) }
+  }
 }
 
 // Whether `node` is the subtree at `path` in the hierarchy that these leaves describe. Following a

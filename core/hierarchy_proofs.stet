@@ -40,6 +40,18 @@ proof fn run_is_a_branch(leaves: [Leaf], path: [Text], name: Text, start: Int, e
   filter_none(leaves[end..], leaf => is_under(leaf.path, branch))
 }
 
+// Leaves in different branches can't clash.
+proof fn branches_are_apart(leaves: [Leaf], depth: Size, start: Int, end: Int) {
+  require 0 <= start <= end <= leaves.size and every leaf in leaves { leaf.path.size > depth }
+  require are_apart(leaves[..start])
+  require every i in 0..start {
+    every j in start..end { leaves[i].path[depth] != leaves[j].path[depth] }
+  }
+
+  claim if are_apart(leaves[start..end]) { are_apart(leaves[..end]) }
+  claim if are_apart(leaves) { are_apart(leaves[start..end]) }
+}
+
 proof fn order_is_ignored(root: Node, a: [Leaf], b: [Leaf]) {
   require is_tree_of(root, [], a) and is_permutation(a, b)
   claim is_tree_of(root, [], b)
