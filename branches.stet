@@ -30,15 +30,18 @@ pub fn summarize(
   factors: [Factor] = default_factors,
 ) -> Summary fails InvalidLeaves {
   claim succeeds == hierarchy.are_valid(leaves)
-  claim if succeeds and hierarchy.build(leaves) returns root {
-    summary.is_best(result, root, factors, max_statements)
-  }
+  claim if succeeds { summary.is_best(result, leaves, factors, max_statements) }
 
   Summaries.new(leaves, max_statements, factors).best(max_statements)
 }
 
 // The best summary of each size up to `max_statements`, from one search.
-pub type Summaries { solved: search.Search }
+pub type Summaries { solved: search.Search, leaves: ProofOnly<List<Leaf>> }
+  // A proof's list has no limit of its own, and these leaves came from a real one.
+  claim @leaves.size <= 1 << 48
+  claim hierarchy.is_tree_of(@solved.root, [], @leaves)
+  claim hierarchy.total_before(@solved.root) == @leaves.sum(leaf => leaf.before)
+  claim hierarchy.total_after(@solved.root) == @leaves.sum(leaf => leaf.after)
 
 pub fn Summaries.new(
   leaves: [Leaf],
@@ -46,12 +49,15 @@ pub fn Summaries.new(
   factors: [Factor] = default_factors,
 ) -> Summaries fails InvalidLeaves {
   claim succeeds == hierarchy.are_valid(leaves)
-  claim if succeeds { result.solved.root == hierarchy.build(leaves) }
+  claim if succeeds { result.leaves == leaves }
   claim if succeeds {
     result.solved.factors == factors and result.max_statements() == max_statements
   }
 
-  Summaries { solved: search.solve(hierarchy.build(leaves), factors, max_statements) }
+  Summaries {
+    solved: search.solve(hierarchy.build(leaves), factors, max_statements),
+    leaves: proof_only(leaves),
+  }
 }
 
 pub fn Summaries.max_statements(self) -> Size { @solved.limit }
@@ -59,7 +65,9 @@ pub fn Summaries.max_statements(self) -> Size { @solved.limit }
 // Returns the best summary with at most `size` statements. It has fewer if more wouldn't help.
 pub fn Summaries.best(self, size: Size) -> Summary {
   require size <= @max_statements()
-  claim summary.is_best(result, @solved.root, @solved.factors, size)
+  claim summary.is_best(result, @leaves, @solved.factors, size)
 
-  summary.of_plan(@solved.root, @solved.best_plan(size))
+  chosen = @solved.best_plan(size)
+  proof plan.best_plan_has_best_picks(chosen, @solved.root, @leaves, @solved.factors, size)
+  summary.of_plan(@solved.root, chosen)
 }

@@ -95,3 +95,73 @@ proof fn child_is_under(leaves: [Leaf], path: [Text], name: Text) {
   claim leaves_under(leaves_under(leaves, path), path + [name])
     == leaves_under(leaves, path + [name])
 }
+
+// The leaves at a node, and then those under each of its first `count` children.
+pub spec fn leaves_up_to(leaves: [Leaf], node: Node, path: [Text], count: Int) -> [Leaf] {
+  if not (0 < count <= node.children.size) { return leaves_at(leaves, path) }
+  leaves_up_to(leaves, node, path, count - 1)
+    + leaves_under(leaves, path + [node.children[count - 1].name])
+}
+
+// Whether `target` is the node's own path, or is under one of its first `count` children.
+pub spec fn is_reached(target: [Text], node: Node, path: [Text], count: Int) -> Bool {
+  is_under(target, path)
+    and (target.size == path.size
+      or any i, child in node.children { i < count and child.name == target[path.size] })
+}
+
+pub proof fn next_child_is_new(target: [Text], node: Node, path: [Text], i: Int) {
+  require node.children.strictly_sorted((a, b) => a.name < b.name) and 0 <= i < node.children.size
+
+  spec is_under_child = is_under(target, path + [node.children[i].name])
+
+  claim is_reached(target, node, path, i + 1)
+    == (is_reached(target, node, path, i) or is_under_child)
+  claim not (is_reached(target, node, path, i) and is_under_child)
+
+  under_child(target, path, node.children[i].name)
+}
+
+// Going through a node's children meets each of its leaves once.
+pub proof fn children_share_the_leaves(node: Node, path: [Text], leaves: [Leaf]) {
+  require is_tree_of(node, path, leaves)
+  claim is_permutation(
+    leaves_up_to(leaves, node, path, node.children.size),
+    leaves_under(leaves, path),
+  )
+
+  reached_leaves_are_listed(node, path, leaves, node.children.size)
+  filter_same(
+    leaves,
+    leaf => is_reached(leaf.path, node, path, node.children.size),
+    leaf => is_under(leaf.path, path),
+  )
+}
+
+proof fn reached_leaves_are_listed(node: Node, path: [Text], leaves: [Leaf], count: Int) {
+  spec reached = leaves.filter(leaf => is_reached(leaf.path, node, path, count))
+
+  require node.children.strictly_sorted((a, b) => a.name < b.name)
+    and 0 <= count <= node.children.size
+
+  claim is_permutation(leaves_up_to(leaves, node, path, count), reached)
+
+  if count == 0 {
+    filter_same(leaves, leaf => is_reached(leaf.path, node, path, count), leaf => leaf.path == path)
+  } else {
+    branch = path + [node.children[count - 1].name]
+    reached_leaves_are_listed(node, path, leaves, count - 1)
+    prove every leaf in leaves {
+      Int(is_reached(leaf.path, node, path, count))
+        == Int(is_reached(leaf.path, node, path, count - 1)) + Int(is_under(leaf.path, branch))
+    } by {
+      next_child_is_new(leaf.path, node, path, count - 1)
+    }
+
+    permutation_partition(
+      reached,
+      leaf => is_reached(leaf.path, node, path, count - 1),
+      leaf => is_under(leaf.path, branch),
+    )
+  }
+}

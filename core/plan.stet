@@ -1,5 +1,8 @@
 // What a summary is, and how its error is measured.
-import ./hierarchy { Node }
+import ./hierarchy { Leaf, Node, is_reached, is_tree_of, is_under, leaves_under, leaves_up_to }
+import ./meaning { Pick, factor_of, pick_at, total_error }
+
+part plan_proofs
 
 // What a figure is multiplied by: 1.1 is up a tenth, and 0.5 is down by half.
 pub type Factor = Decimal(4)
@@ -19,7 +22,7 @@ pub fn miss(node: Node, factor: Factor) -> i128 {
   i128(node.after) * 10_000 - i128(node.before) * factor.units
 }
 
-// The claims about summaries are written in these terms.
+// The claims about the search are written in these terms.
 
 // Whether a plan has the shape of this tree, and states only these factors.
 pub spec fn is_allowed(candidate: Plan, node: Node, factors: [Factor]) -> Bool {
@@ -35,7 +38,14 @@ pub spec fn size_of(candidate: Plan) -> Int {
   Int(candidate.factor is not none) + candidate.children.sum(child => size_of(child))
 }
 
-pub spec data Pick { path: List<Text>, factor: Factor }
+// Whether the plan for the subtree at `path` states just what these statements do about its nodes.
+pub spec fn agrees(candidate: Plan, node: Node, path: [Text], picks: [Pick]) -> Bool {
+  candidate.factor == pick_at(picks, path)?.factor
+    and candidate.children.size == node.children.size
+    and every i, child in node.children {
+      agrees(candidate.children[i], child, path + [child.name], picks)
+    }
+}
 
 // Lists the statements in the plan for the subtree at `path`, each before those below it.
 pub spec fn picks_of(candidate: Plan, node: Node, path: [Text]) -> [Pick] {

@@ -1,6 +1,7 @@
 // Turns a plan into what a caller reads: nested statements, each with its share of the change.
-import ./hierarchy { Node, total_after, total_before }
-import ./plan { Factor, Pick, Plan, error_of, error_up_to, size_of, unchanged }
+import ./hierarchy { Leaf, Node, total_after, total_before }
+import ./meaning { Pick }
+import ./plan { Factor, Plan, error_of, error_up_to, size_of, unchanged }
 import ./totals { Amount, Totals }
 import ./wording
 
@@ -146,11 +147,15 @@ fn describe(
   Part { statements: [statement], size: size + 1, whole, uncovered: totals.empty() }
 }
 
-// Whether a summary is a true report of a best plan. proved.stet draws the consequences.
-pub spec fn is_best(summary: Summary, root: Node, factors: [Factor], size: Size) -> Bool {
-  any chosen: Plan {
-    plan.is_best(chosen, root, factors, size) and reports(summary, chosen, root)
-  }
+// Whether a summary is a true report of the best statements about these leaves. proved.stet draws
+// the consequences.
+pub spec fn is_best(summary: Summary, leaves: [Leaf], factors: [Factor], size: Size) -> Bool {
+  picks = picks_in(summary.statements)
+  meaning.are_best(picks, leaves, factors, size)
+    and summary.size == picks.size
+    and summary.totals.error.units == meaning.total_error(picks, leaves)
+    and summary.totals.before == leaves.sum(leaf => leaf.before)
+    and summary.totals.after == leaves.sum(leaf => leaf.after)
 }
 
 // Whether a summary gives this plan's statements and error, and this tree's figures.

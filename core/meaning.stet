@@ -1,0 +1,54 @@
+// What a summary means, in terms of the caller's own leaves and paths. The package's promises are
+// written in these terms, so they don't depend on the tree or on the search.
+import ./hierarchy { Leaf, is_under }
+import ./plan { Factor, unchanged }
+
+// A statement, without its place among the others.
+pub spec data Pick { path: List<Text>, factor: Factor }
+
+pub spec fn pick_at(picks: [Pick], path: [Text]) -> Pick? {
+  picks.first_where(pick => pick.path == path)
+}
+
+// The nearest statement at or above `path`.
+pub spec fn nearest(picks: [Pick], path: [Text]) -> Pick? {
+  decreases path.size
+  claim if result is some(found) { picks.has(found) and is_under(path, found.path) }
+  claim every pick in picks {
+    if is_under(path, pick.path) { result is some(found) and pick.path.size <= found.path.size }
+  }
+
+  if pick_at(picks, path) is some(pick) { return pick }
+  if path.is_empty() { none } else { nearest(picks, path[..path.size - 1]) }
+}
+
+pub spec fn factor_of(picks: [Pick], path: [Text]) -> Factor {
+  if nearest(picks, path) is some(pick) { pick.factor } else { unchanged }
+}
+
+// How far a leaf ended up above what these statements predict, in ten-thousandths.
+pub spec fn miss_of(picks: [Pick], leaf: Leaf) -> Int {
+  leaf.after * 10_000 - leaf.before * factor_of(picks, leaf.path).units
+}
+
+pub spec fn total_error(picks: [Pick], leaves: [Leaf]) -> Int {
+  leaves.sum(leaf => miss_of(picks, leaf).abs())
+}
+
+pub spec fn are_allowed(picks: [Pick], factors: [Factor], size: Int) -> Bool {
+  picks.size <= size and every pick in picks { factors.has(pick.factor) }
+}
+
+// Whether these statements are allowed, no others that are allowed fit better, and fewer fit worse.
+// A rival may name any paths at all.
+pub spec fn are_best(picks: [Pick], leaves: [Leaf], factors: [Factor], size: Int) -> Bool {
+  are_allowed(picks, factors, size) and every rival: List<Pick> {
+    if are_allowed(rival, factors, size) { beats(picks, rival, leaves) }
+  }
+}
+
+pub spec fn beats(picks: [Pick], rival: [Pick], leaves: [Leaf]) -> Bool {
+  error = total_error(picks, leaves)
+  rival_error = total_error(rival, leaves)
+  if rival.size < picks.size { error < rival_error } else { error <= rival_error }
+}
