@@ -40,8 +40,6 @@ pub type Summaries { solved: search.Search, leaves: ProofOnly<List<Leaf>> }
   // A proof's list has no limit of its own, and these leaves came from a real one.
   claim @leaves.size <= 1 << 48
   claim hierarchy.is_tree_of(@solved.root, [], @leaves)
-  claim hierarchy.total_before(@solved.root) == @leaves.sum(leaf => leaf.before)
-  claim hierarchy.total_after(@solved.root) == @leaves.sum(leaf => leaf.after)
 
 pub fn Summaries.new(
   leaves: [Leaf],
@@ -69,5 +67,5 @@ pub fn Summaries.best(self, size: Size) -> Summary {
 
   chosen = @solved.best_plan(size)
   proof plan.best_plan_has_best_picks(chosen, @solved.root, @leaves, @solved.factors, size)
-  summary.of_plan(@solved.root, chosen)
+  summary.of_plan(@solved.root, chosen, @leaves)
 }

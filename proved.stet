@@ -1,8 +1,8 @@
 // The package's promises, stated about the calls that a user makes. This file is only here for its
 // proofs, and users can't import it.
 import ./branches { Factor, Leaf, summarize }
-import ./core/meaning { Pick, total_error }
-import ./core/summary { picks_in }
+import ./core/meaning { Rival, followers, gaps_of, total_error }
+import ./core/summary { are_totals_of, counts_its_followers, gaps_in, picks_in }
 
 // The limits are written out, so that a change to them has to be meant.
 pub fn only_invalid_leaves_are_refused(leaves: [Leaf], size: Size, factors: [Factor]) {
@@ -32,10 +32,13 @@ pub proof fn the_error_is_the_real_one(leaves: [Leaf], size: Size, factors: [Fac
 }
 
 // The rival is any list of paths and factors.
-pub proof fn nothing_fits_better(leaves: [Leaf], size: Size, factors: [Factor], rival: List<Pick>) {
-  require rival.size <= size and every pick in rival { factors.has(pick.factor) }
+pub proof fn nothing_fits_better(leaves: [Leaf], size: Size, factors: [Factor], rival: Rival) {
   claim if summarize(leaves, size, factors) returns story {
-    story.totals.error.units <= total_error(rival, leaves)
+    if rival.picks.size <= size and every pick in rival.picks { factors.has(pick.factor) } {
+      rival_error = total_error(rival.picks, leaves)
+      story.totals.error.units <= rival_error
+        and if rival.picks.size < story.size { story.totals.error.units < rival_error }
+    }
   }
 }
 
@@ -50,6 +53,10 @@ pub proof fn more_statements_never_hurt(
       and summarize(leaves, more, factors) returns long {
     long.totals.error <= short.totals.error
   }
+
+  if summarize(leaves, fewer, factors) returns short {
+    nothing_fits_better(leaves, more, factors, Rival { picks: picks_in(short.statements) })
+  }
 }
 
 pub proof fn no_statement_is_padding(leaves: [Leaf], a: Size, b: Size, factors: [Factor]) {
@@ -57,11 +64,34 @@ pub proof fn no_statement_is_padding(leaves: [Leaf], a: Size, b: Size, factors: 
       and summarize(leaves, b, factors) returns long {
     if short.size < long.size { long.totals.error < short.totals.error }
   }
+
+  if summarize(leaves, a, factors) returns short {
+    nothing_fits_better(leaves, b, factors, Rival { picks: picks_in(short.statements) })
+  }
 }
 
 pub proof fn no_change_is_lost_or_invented(leaves: [Leaf], size: Size, factors: [Factor]) {
   claim if summarize(leaves, size, factors) returns story {
     story.totals.explained.units + story.totals.unexplained.units
       == (leaves.sum(leaf => leaf.after) - leaves.sum(leaf => leaf.before)) * 10_000
+  }
+}
+
+pub proof fn each_leaf_follows_its_nearest_statement(
+  leaves: [Leaf],
+  size: Size,
+  factors: [Factor],
+) {
+  claim if summarize(leaves, size, factors) returns story {
+    picks = picks_in(story.statements)
+    are_totals_of(story.totals, leaves, picks)
+      and are_totals_of(story.uncovered, followers(leaves, picks, none), picks)
+      and every statement in story.statements { counts_its_followers(statement, leaves, picks) }
+  }
+}
+
+pub proof fn each_miss_is_listed_once(leaves: [Leaf], size: Size, factors: [Factor]) {
+  claim if summarize(leaves, size, factors) returns story {
+    is_permutation(gaps_in(story.misses), gaps_of(picks_in(story.statements), leaves))
   }
 }

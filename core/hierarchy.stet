@@ -43,8 +43,6 @@ pub data Node { name: Text, before: Int, after: Int, children: List<Node> }
 pub fn build(leaves: [Leaf]) -> Node fails InvalidLeaves {
   claim succeeds == are_valid(leaves)
   claim if succeeds { is_tree_of(result, [], leaves) }
-  claim if succeeds { total_before(result) == leaves.sum(leaf => leaf.before) }
-  claim if succeeds { total_after(result) == leaves.sum(leaf => leaf.after) }
 
   var total: i128 = 0
   for i, leaf in leaves {
@@ -70,8 +68,6 @@ fn subtree(name: Str, leaves: [Leaf], depth: Size, path: ProofOnly<List<Text>>) 
   proved require path.size == depth and are_in_order_under(leaves, path)
   claim succeeds == are_apart(leaves)
   claim if succeeds { result.name == name and is_tree_of(result, path, leaves) }
-  claim if succeeds { total_before(result) == leaves.sum(leaf => leaf.before) }
-  claim if succeeds { total_after(result) == leaves.sum(leaf => leaf.after) }
 
   // A path sorts before those that extend it, so if any path ends here, the first one does.
   if leaves.first() is some(leaf) and leaf.path.size == depth {
@@ -96,9 +92,6 @@ fn subtree(name: Str, leaves: [Leaf], depth: Size, path: ProofOnly<List<Text>>) 
     invariant every i in 0..start {
       every j in start..leaves.size { leaves[i].path[depth] < leaves[j].path[depth] }
     }
-
-    invariant children.sum(child => total_before(child)) == leaves[..start].sum(leaf => leaf.before)
-    invariant children.sum(child => total_after(child)) == leaves[..start].sum(leaf => leaf.after)
 
     child_name = leaves[start].path[depth]
     var end = start + 1
@@ -160,12 +153,4 @@ pub spec fn leaves_at(leaves: [Leaf], path: [Text]) -> [Leaf] {
 
 pub spec fn leaves_under(leaves: [Leaf], path: [Text]) -> [Leaf] {
   leaves.filter(leaf => is_under(leaf.path, path))
-}
-
-pub spec fn total_before(node: Node) -> Int {
-  node.before + node.children.sum(child => total_before(child))
-}
-
-pub spec fn total_after(node: Node) -> Int {
-  node.after + node.children.sum(child => total_after(child))
 }

@@ -96,11 +96,16 @@ proof fn child_is_under(leaves: [Leaf], path: [Text], name: Text) {
     == leaves_under(leaves, path + [name])
 }
 
-// The leaves at a node, and then those under each of its first `count` children.
+// The leaves that a walk of the subtree at `path` meets, in that order.
+pub spec fn leaves_met(leaves: [Leaf], node: Node, path: [Text]) -> [Leaf] {
+  leaves_up_to(leaves, node, path, node.children.size)
+}
+
+// The same, for just a node's first `count` children.
 pub spec fn leaves_up_to(leaves: [Leaf], node: Node, path: [Text], count: Int) -> [Leaf] {
   if not (0 < count <= node.children.size) { return leaves_at(leaves, path) }
-  leaves_up_to(leaves, node, path, count - 1)
-    + leaves_under(leaves, path + [node.children[count - 1].name])
+  child = node.children[count - 1]
+  leaves_up_to(leaves, node, path, count - 1) + leaves_met(leaves, child, path + [child.name])
 }
 
 // Whether `target` is the node's own path, or is under one of its first `count` children.
@@ -122,13 +127,9 @@ pub proof fn next_child_is_new(target: [Text], node: Node, path: [Text], i: Int)
   under_child(target, path, node.children[i].name)
 }
 
-// Going through a node's children meets each of its leaves once.
-pub proof fn children_share_the_leaves(node: Node, path: [Text], leaves: [Leaf]) {
+pub proof fn each_leaf_is_met_once(node: Node, path: [Text], leaves: [Leaf]) {
   require is_tree_of(node, path, leaves)
-  claim is_permutation(
-    leaves_up_to(leaves, node, path, node.children.size),
-    leaves_under(leaves, path),
-  )
+  claim is_permutation(leaves_met(leaves, node, path), leaves_under(leaves, path))
 
   reached_leaves_are_listed(node, path, leaves, node.children.size)
   filter_same(
@@ -141,8 +142,7 @@ pub proof fn children_share_the_leaves(node: Node, path: [Text], leaves: [Leaf])
 proof fn reached_leaves_are_listed(node: Node, path: [Text], leaves: [Leaf], count: Int) {
   spec reached = leaves.filter(leaf => is_reached(leaf.path, node, path, count))
 
-  require node.children.strictly_sorted((a, b) => a.name < b.name)
-    and 0 <= count <= node.children.size
+  require is_tree_of(node, path, leaves) and 0 <= count <= node.children.size
 
   claim is_permutation(leaves_up_to(leaves, node, path, count), reached)
 
@@ -151,6 +151,7 @@ proof fn reached_leaves_are_listed(node: Node, path: [Text], leaves: [Leaf], cou
   } else {
     branch = path + [node.children[count - 1].name]
     reached_leaves_are_listed(node, path, leaves, count - 1)
+    each_leaf_is_met_once(node.children[count - 1], branch, leaves)
     prove every leaf in leaves {
       Int(is_reached(leaf.path, node, path, count))
         == Int(is_reached(leaf.path, node, path, count - 1)) + Int(is_under(leaf.path, branch))

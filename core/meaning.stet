@@ -39,11 +39,14 @@ pub spec fn are_allowed(picks: [Pick], factors: [Factor], size: Int) -> Bool {
   picks.size <= size and every pick in picks { factors.has(pick.factor) }
 }
 
+// Any other statements. Unlike a bare List, a spec type has no limit on its size.
+pub spec data Rival { picks: List<Pick> }
+
 // Whether these statements are allowed, no others that are allowed fit better, and fewer fit worse.
 // A rival may name any paths at all.
 pub spec fn are_best(picks: [Pick], leaves: [Leaf], factors: [Factor], size: Int) -> Bool {
-  are_allowed(picks, factors, size) and every rival: List<Pick> {
-    if are_allowed(rival, factors, size) { beats(picks, rival, leaves) }
+  are_allowed(picks, factors, size) and every rival: Rival {
+    if are_allowed(rival.picks, factors, size) { beats(picks, rival.picks, leaves) }
   }
 }
 
@@ -51,4 +54,19 @@ pub spec fn beats(picks: [Pick], rival: [Pick], leaves: [Leaf]) -> Bool {
   error = total_error(picks, leaves)
   rival_error = total_error(rival, leaves)
   if rival.size < picks.size { error < rival_error } else { error <= rival_error }
+}
+
+// The leaves whose nearest statement is `leader`, or that have none.
+pub spec fn followers(leaves: [Leaf], picks: [Pick], leader: Pick?) -> [Leaf] {
+  leaves.filter(leaf => nearest(picks, leaf.path) == leader)
+}
+
+// A miss, in ten-thousandths.
+pub spec data Gap { path: List<Text>, units: Int }
+
+// The misses of the leaves that these statements don't get exactly right.
+pub spec fn gaps_of(picks: [Pick], leaves: [Leaf]) -> [Gap] {
+  leaves
+    .filter(leaf => miss_of(picks, leaf) != 0)
+    .map(leaf => Gap { path: leaf.path, units: miss_of(picks, leaf) })
 }

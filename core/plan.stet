@@ -1,5 +1,5 @@
 // What a summary is, and how its error is measured.
-import ./hierarchy { Leaf, Node, is_reached, is_tree_of, is_under, leaves_under, leaves_up_to }
+import ./hierarchy { Leaf, Node, is_reached, is_tree_of, is_under, leaves_met, leaves_up_to }
 import ./meaning { Pick, factor_of, pick_at, total_error }
 
 part plan_proofs

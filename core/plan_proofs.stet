@@ -14,20 +14,49 @@ pub proof fn best_plan_has_best_picks(
   require is_tree_of(root, [], leaves) and is_best(chosen, root, factors, size)
 
   claim agrees(chosen, root, [], picks) and meaning.are_best(picks, leaves, factors, size)
-  claim error_of(chosen, root, unchanged) == total_error(picks, leaves)
-    and size_of(chosen) == picks.size
+  claim size_of(chosen) == picks.size
 
-  filter_all(leaves, leaf => is_under(leaf.path, []))
   filter_all(picks, pick => is_under(pick.path, []))
   picks_are_allowed(chosen, root, [], factors)
   plan_agrees_with_its_picks(chosen, root, [], picks, leaves, factors)
-  errors_are_equal(chosen, root, [], unchanged, picks, leaves)
-  prove every rival: List<Pick> {
-    if meaning.are_allowed(rival, factors, size) { meaning.beats(picks, rival, leaves) }
+  whole_errors_are_equal(chosen, root, picks, leaves)
+  prove every rival: meaning.Rival {
+    if meaning.are_allowed(rival.picks, factors, size) { meaning.beats(picks, rival.picks, leaves) }
   } by {
-    picks_have_a_plan(rival, root, [], leaves, factors)
-    errors_are_equal(plan_for(rival, root, [], factors), root, [], unchanged, rival, leaves)
+    no_rival_beats_the_plan(chosen, root, leaves, factors, size, rival)
   }
+}
+
+proof fn no_rival_beats_the_plan(
+  chosen: Plan,
+  root: Node,
+  leaves: [Leaf],
+  factors: [Factor],
+  size: Int,
+  rival: meaning.Rival,
+) {
+  spec error = error_of(chosen, root, unchanged)
+  spec rival_error = total_error(rival.picks, leaves)
+
+  require is_tree_of(root, [], leaves) and is_best(chosen, root, factors, size)
+
+  claim if meaning.are_allowed(rival.picks, factors, size) {
+    error <= rival_error and if rival.picks.size < size_of(chosen) { error < rival_error }
+  }
+
+  if meaning.are_allowed(rival.picks, factors, size) {
+    picks_have_a_plan(rival.picks, root, [], leaves, factors)
+    whole_errors_are_equal(plan_for(rival.picks, root, [], factors), root, rival.picks, leaves)
+  }
+}
+
+proof fn whole_errors_are_equal(chosen: Plan, root: Node, picks: [Pick], leaves: [Leaf]) {
+  require is_tree_of(root, [], leaves) and agrees(chosen, root, [], picks)
+  claim error_of(chosen, root, unchanged) == total_error(picks, leaves)
+
+  filter_all(leaves, leaf => is_under(leaf.path, []))
+  hierarchy.each_leaf_is_met_once(root, [], leaves)
+  errors_are_equal(chosen, root, [], unchanged, picks, leaves)
 }
 
 proof fn errors_are_equal(
@@ -40,10 +69,9 @@ proof fn errors_are_equal(
 ) {
   require is_tree_of(node, path, leaves) and agrees(chosen, node, path, picks)
   require (chosen.factor else inherited) == factor_of(picks, path)
-  claim error_of(chosen, node, inherited) == total_error(picks, leaves_under(leaves, path))
+  claim error_of(chosen, node, inherited) == total_error(picks, leaves_met(leaves, node, path))
 
   errors_are_equal_up_to(chosen, node, path, picks, leaves, node.children.size)
-  hierarchy.children_share_the_leaves(node, path, leaves)
 }
 
 proof fn errors_are_equal_up_to(

@@ -1,9 +1,15 @@
 // Turns a plan into what a caller reads: nested statements, each with its share of the change.
-import ./hierarchy { Leaf, Node, total_after, total_before }
-import ./meaning { Pick }
-import ./plan { Factor, Plan, error_of, error_up_to, size_of, unchanged }
+import ./hierarchy {
+  Leaf, Node, is_tree_of, is_under, leaves_at, leaves_met, leaves_under, leaves_up_to,
+}
+import ./meaning {
+  Gap, Pick, factor_of, followers, gaps_of, miss_of, nearest, pick_at, total_error,
+}
+import ./plan { Factor, Plan, agrees, picks_of, size_of, unchanged }
 import ./totals { Amount, Totals }
 import ./wording
+
+part summary_proofs
 
 // Says that the leaves at or below `path` were multiplied by `factor`, apart from the exceptions.
 // An empty path means everything.
@@ -36,6 +42,7 @@ pub type Summary {
   claim follows(@uncovered, unchanged)
   claim adds_up(@totals, @uncovered, @statements)
   claim @totals.unexplained.units == @misses.sum(each => each.unexplained.units)
+  claim @misses.sorted((a, b) => a.unexplained.units.abs() > b.unexplained.units.abs())
 
 pub Statement is Equal
 pub Summary is Equal
@@ -82,14 +89,25 @@ fn nearest_factor(statements: [Statement], path: [Text], inherited: Factor) -> F
   inherited
 }
 
-pub fn of_plan(root: Node, chosen: Plan) -> Summary {
-  claim reports(result, chosen, root)
+pub fn of_plan(root: Node, chosen: Plan, leaves: ProofOnly<List<Leaf>>) -> Summary {
+  spec picks = picks_of(chosen, root, [])
+  proved require is_tree_of(root, [], leaves) and agrees(chosen, root, [], picks)
+  claim picks_in(result.statements) == picks and result.size == size_of(chosen)
+  claim is_true_report(result, leaves)
 
   var path = List<Text>(), misses = List<Miss>()
   Part { statements, size, whole, uncovered } =
-    describe(root, chosen, unchanged, edit path, edit misses)
-  misses.sort_by_int(each => -each.unexplained.abs().units)
+    describe(root, chosen, unchanged, edit path, edit misses, leaves, proof_only(picks))
+  proof root_covers_all_leaves(root, whole, uncovered, picks, leaves)
+  spec unsorted = misses
+  misses.sort_by_int(each => negated_magnitude(each.unexplained.units))
+  prove is_permutation(gaps_in(misses), gaps_in(unsorted))
   Summary { statements, size, totals: whole, uncovered, misses }
+}
+
+// Unlike `-n.abs()`, this can't overflow.
+fn negated_magnitude(n: Int) -> Int {
+  if n > 0 { -n } else { n }
 }
 
 // The summary of one subtree. `uncovered` is for the leaves that follow the factor that it
@@ -103,13 +121,19 @@ fn describe(
   inherited: Factor,
   edit path: List<Text>,
   edit misses: List<Miss>,
+  leaves: ProofOnly<List<Leaf>>,
+  picks: ProofOnly<List<Pick>>,
 ) -> Part {
+  spec mine = leaves_met(leaves, node, old path)
   require chosen.children.size == node.children.size
-  claim path == old path and picks_in(result.statements) == plan.picks_of(chosen, node, path)
+  proved require is_visit(node, chosen, inherited, path, leaves, picks)
+  claim path == old path and picks_in(result.statements) == picks_of(chosen, node, path)
   claim result.size == result.statements.sum(statement => count_within(statement))
   claim result.size == size_of(chosen)
-    and result.whole.error.units == error_of(chosen, node, inherited)
-  claim result.whole.before == total_before(node) and result.whole.after == total_after(node)
+  claim are_totals_of(result.whole, mine, picks)
+  claim are_totals_of(result.uncovered, unclaimed(mine, picks, path.size), picks)
+  claim every statement in result.statements { counts_its_followers(statement, leaves, picks) }
+  claim gaps_in(misses) == gaps_in(old misses) + gaps_of(picks, mine)
   claim follows(result.uncovered, inherited)
     and adds_up(result.whole, result.uncovered, result.statements)
   claim misses.sum(each => each.unexplained.units)
@@ -119,19 +143,27 @@ fn describe(
   own = totals.of_node(node, factor)
   if own.unexplained != 0 { misses.push(Miss { path, unexplained: own.unexplained }) }
 
+  proof own_leaf_is_unclaimed(node, chosen, inherited, path, leaves, picks)
   var statements = List<Statement>(), size = 0, whole = own, following = own
   for i, child in node.children {
     invariant path == old path
       and picks_in(statements) == plan.picks_up_to(chosen.children, node, path, i)
     invariant size == chosen.children[..i].sum(each => size_of(each))
-    invariant whole.error.units == error_up_to(chosen.children, node, factor, i)
-    invariant whole.before == node.before + node.children[..i].sum(each => total_before(each))
-    invariant whole.after == node.after + node.children[..i].sum(each => total_after(each))
+    invariant are_totals_of(whole, leaves_up_to(leaves, node, path, i), picks)
+    invariant are_totals_of(
+      following,
+      unclaimed(leaves_up_to(leaves, node, path, i), picks, path.size + 1),
+      picks,
+    )
+    invariant every statement in statements { counts_its_followers(statement, leaves, picks) }
+    invariant gaps_in(misses)
+      == gaps_in(old misses) + gaps_of(picks, leaves_up_to(leaves, node, path, i))
     invariant misses.sum(each => each.unexplained.units)
       == (old misses).sum(each => each.unexplained.units) + whole.unexplained.units
 
+    proof child_is_next(node, chosen, inherited, path, leaves, picks, i)
     path.push(child.name)
-    below = describe(child, chosen.children[i], factor, edit path, edit misses)
+    below = describe(child, chosen.children[i], factor, edit path, edit misses, leaves, picks)
     _ = path.pop()
     size += below.size
     whole = totals.sum(whole, below.whole)
@@ -139,6 +171,7 @@ fn describe(
     statements.append(below.statements)
   }
 
+  proof statement_claims_the_rest(node, chosen, inherited, path, leaves, picks, following)
   if chosen.factor is none {
     return Part { statements, size, whole, uncovered: following }
   }
@@ -153,18 +186,35 @@ pub spec fn is_best(summary: Summary, leaves: [Leaf], factors: [Factor], size: S
   picks = picks_in(summary.statements)
   meaning.are_best(picks, leaves, factors, size)
     and summary.size == picks.size
-    and summary.totals.error.units == meaning.total_error(picks, leaves)
-    and summary.totals.before == leaves.sum(leaf => leaf.before)
-    and summary.totals.after == leaves.sum(leaf => leaf.after)
+    and is_true_report(summary, leaves)
 }
 
-// Whether a summary gives this plan's statements and error, and this tree's figures.
-spec fn reports(summary: Summary, chosen: Plan, root: Node) -> Bool {
-  picks_in(summary.statements) == plan.picks_of(chosen, root, [])
-    and summary.size == size_of(chosen)
-    and summary.totals.error.units == error_of(chosen, root, unchanged)
-    and summary.totals.before == total_before(root)
-    and summary.totals.after == total_after(root)
+// Whether each number in a summary is what its statements make of these leaves.
+spec fn is_true_report(summary: Summary, leaves: [Leaf]) -> Bool {
+  picks = picks_in(summary.statements)
+  are_totals_of(summary.totals, leaves, picks)
+    and are_totals_of(summary.uncovered, followers(leaves, picks, none), picks)
+    and (every statement in summary.statements { counts_its_followers(statement, leaves, picks) })
+    and is_permutation(gaps_in(summary.misses), gaps_of(picks, leaves))
+}
+
+// Whether a statement's totals are those of the leaves that follow it, and so are its exceptions'.
+pub spec fn counts_its_followers(statement: Statement, leaves: [Leaf], picks: [Pick]) -> Bool {
+  leader = Pick { path: statement.path, factor: statement.factor }
+  are_totals_of(statement.totals, followers(leaves, picks, leader), picks)
+    and every exception in statement.exceptions { counts_its_followers(exception, leaves, picks) }
+}
+
+// This settles `explained` too, which in any Totals is the rest of the change.
+pub spec fn are_totals_of(group: Totals, leaves: [Leaf], picks: [Pick]) -> Bool {
+  group.before == leaves.sum(leaf => leaf.before)
+    and group.after == leaves.sum(leaf => leaf.after)
+    and group.unexplained.units == leaves.sum(leaf => miss_of(picks, leaf))
+    and group.error.units == total_error(picks, leaves)
+}
+
+pub spec fn gaps_in(misses: [Miss]) -> [Gap] {
+  misses.map(each => Gap { path: each.path, units: each.unexplained.units })
 }
 
 // Lists these statements, each followed by its exceptions.
