@@ -1,8 +1,10 @@
 // The package's promises, stated about the calls that a user makes. This file is only here for its
 // proofs, and users can't import it.
-import ./branches { Factor, Leaf, summarize }
-import ./core/meaning { Rival, followers, gaps_of, total_error }
-import ./core/summary { are_totals_of, counts_its_followers, gaps_in, picks_in }
+import ./branches { Factor, Leaf, Statement, Summary, summarize }
+import ./core/meaning { Rival, factor_of, followers, gaps_of, total_error }
+import ./core/summary {
+  are_side_by_side, are_below, are_totals_of, counts_its_followers, gaps_in, picks_in,
+}
 
 // The limits are written out, so that a change to them has to be meant.
 pub fn only_invalid_leaves_are_refused(leaves: [Leaf], size: Size, factors: [Factor]) {
@@ -94,4 +96,17 @@ pub proof fn each_miss_is_listed_once(leaves: [Leaf], size: Size, factors: [Fact
   claim if summarize(leaves, size, factors) returns story {
     is_permutation(gaps_in(story.misses), gaps_of(picks_in(story.statements), leaves))
   }
+}
+
+// With these two, each statement is listed once, directly inside the nearest one above it.
+pub proof fn outermost_statements_are_apart(story: Summary) {
+  claim are_side_by_side(story.statements)
+}
+
+pub proof fn exceptions_are_inside_their_statement(statement: Statement) {
+  claim are_below(statement.exceptions, statement.path) and are_side_by_side(statement.exceptions)
+}
+
+pub proof fn any_path_follows_its_nearest_statement(story: Summary, path: [Text]) {
+  claim story.factor_for(path) == factor_of(picks_in(story.statements), path)
 }

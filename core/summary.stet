@@ -9,7 +9,7 @@ import ./plan { Factor, Plan, agrees, picks_of, size_of, unchanged }
 import ./totals { Amount, Totals }
 import ./wording
 
-part summary_proofs
+part summary_proofs, nesting_proofs
 
 // Says that the leaves at or below `path` were multiplied by `factor`, apart from the exceptions.
 // An empty path means everything.
@@ -21,6 +21,7 @@ pub type Statement {
   pub readonly exceptions: List<Statement>,
 }
   claim follows(@totals, @factor)
+  claim are_side_by_side(@exceptions) and are_below(@exceptions, @path)
 
 // A leaf that the summary doesn't get exactly right. `unexplained` is positive if it ended up
 // higher than the summary says.
@@ -39,6 +40,7 @@ pub type Summary {
   pub readonly misses: List<Miss>,
 }
   claim @size == @statements.sum(statement => count_within(statement))
+  claim are_side_by_side(@statements)
   claim follows(@uncovered, unchanged)
   claim adds_up(@totals, @uncovered, @statements)
   claim @totals.unexplained.units == @misses.sum(each => each.unexplained.units)
@@ -76,16 +78,25 @@ fn add_lines(edit out: Text, statements: [Statement], depth: Size) {
 
 // Returns the factor of the nearest statement at or above `path`, or 1 if there's none.
 pub fn Summary.factor_for(self, path: [Text]) -> Factor {
+  claim result == factor_of(picks_in(@statements), path)
+
   nearest_factor(@statements, path, unchanged)
 }
 
 fn nearest_factor(statements: [Statement], path: [Text], inherited: Factor) -> Factor {
-  for statement in statements {
+  proved require are_side_by_side(statements)
+  claim result == (nearest(picks_in(statements), path)?.factor else inherited)
+
+  for i, statement in statements {
+    invariant every other in statements[..i] { not is_under(path, other.path) }
+
     if path.first_items(statement.path.size) == statement.path {
+      proof nearest_is_within(statements, i, path)
       return nearest_factor(statement.exceptions, path, statement.factor)
     }
   }
 
+  proof none_is_nearest(statements, path)
   inherited
 }
 
@@ -130,6 +141,8 @@ fn describe(
   claim path == old path and picks_in(result.statements) == picks_of(chosen, node, path)
   claim result.size == result.statements.sum(statement => count_within(statement))
   claim result.size == size_of(chosen)
+  claim are_side_by_side(result.statements)
+    and every statement in result.statements { is_under(statement.path, path) }
   claim are_totals_of(result.whole, mine, picks)
   claim are_totals_of(result.uncovered, unclaimed(mine, picks, path.size), picks)
   claim every statement in result.statements { counts_its_followers(statement, leaves, picks) }
@@ -149,6 +162,7 @@ fn describe(
     invariant path == old path
       and picks_in(statements) == plan.picks_up_to(chosen.children, node, path, i)
     invariant size == chosen.children[..i].sum(each => size_of(each))
+    invariant are_side_by_side(statements) and are_from_children(statements, node, path, i)
     invariant are_totals_of(whole, leaves_up_to(leaves, node, path, i), picks)
     invariant are_totals_of(
       following,
@@ -165,6 +179,9 @@ fn describe(
     path.push(child.name)
     below = describe(child, chosen.children[i], factor, edit path, edit misses, leaves, picks)
     _ = path.pop()
+    proof later_statements_follow(
+      statements, below.statements, node, chosen, inherited, path, leaves, picks, i,
+    )
     size += below.size
     whole = totals.sum(whole, below.whole)
     following = totals.sum(following, below.uncovered)
@@ -215,6 +232,21 @@ pub spec fn are_totals_of(group: Totals, leaves: [Leaf], picks: [Pick]) -> Bool 
 
 pub spec fn gaps_in(misses: [Miss]) -> [Gap] {
   misses.map(each => Gap { path: each.path, units: each.unexplained.units })
+}
+
+// Whether these statements are in order of path, and none is at or below another.
+pub spec fn are_side_by_side(statements: [Statement]) -> Bool {
+  every j, later in statements {
+    every i in 0..j {
+      statements[i].path < later.path and not is_under(later.path, statements[i].path)
+    }
+  }
+}
+
+pub spec fn are_below(statements: [Statement], path: [Text]) -> Bool {
+  every statement in statements {
+    is_under(statement.path, path) and statement.path.size > path.size
+  }
 }
 
 // Lists these statements, each followed by its exceptions.

@@ -1,0 +1,109 @@
+// Why the statements are nested as their paths are, and why going down through them finds the
+// nearest one.
+part of summary
+
+// Whether these statements are all under a node's first `count` children.
+spec fn are_from_children(statements: [Statement], node: Node, path: [Text], count: Int) -> Bool {
+  are_below(statements, path) and every statement in statements {
+    0 < count <= node.children.size and statement.path[path.size] <= node.children[count - 1].name
+  }
+}
+
+// The children are in order of name, so their statements come out in order of path.
+proof fn later_statements_follow(
+  earlier: [Statement],
+  later: [Statement],
+  node: Node,
+  chosen: Plan,
+  inherited: Factor,
+  path: [Text],
+  leaves: [Leaf],
+  picks: [Pick],
+  i: Int,
+) {
+  require is_visit(node, chosen, inherited, path, leaves, picks) and 0 <= i < node.children.size
+  require are_side_by_side(earlier) and are_from_children(earlier, node, path, i)
+  require are_side_by_side(later)
+    and every statement in later { is_under(statement.path, path + [node.children[i].name]) }
+  claim are_side_by_side(earlier + later) and are_from_children(earlier + later, node, path, i + 1)
+
+  prove every b in later {
+    is_under(b.path, path)
+      and b.path.size > path.size
+      and b.path[path.size] == node.children[i].name
+  } by {
+    hierarchy.under_child(b.path, path, node.children[i].name)
+  }
+
+  prove every a in earlier { a.path[path.size] < node.children[i].name }
+  prove every a in earlier {
+    every b in later { a.path < b.path and not is_under(b.path, a.path) }
+  }
+}
+
+proof fn exceptions_stay_below(statement: Statement) {
+  claim every pick in picks_in(statement.exceptions) {
+    is_under(pick.path, statement.path) and pick.path.size > statement.path.size
+  }
+
+  prove every exception in statement.exceptions {
+    every pick in picks_within(exception) {
+      is_under(pick.path, statement.path) and pick.path.size > statement.path.size
+    }
+  } by {
+    exceptions_stay_below(exception)
+  }
+}
+
+proof fn none_is_nearest(statements: [Statement], path: [Text]) {
+  require every statement in statements { not is_under(path, statement.path) }
+  claim nearest(picks_in(statements), path) is none
+
+  prove every statement in statements {
+    every pick in picks_within(statement) { not is_under(path, pick.path) }
+  } by {
+    exceptions_stay_below(statement)
+  }
+}
+
+// If a path is under one of these statements, the others make no difference to it.
+proof fn nearest_is_within(statements: [Statement], i: Int, path: [Text]) {
+  require are_side_by_side(statements) and 0 <= i < statements.size
+
+  spec statement = statements[i]
+  spec top = Pick { path: statement.path, factor: statement.factor }
+  spec inside = picks_in(statement.exceptions)
+
+  require is_under(path, statement.path)
+
+  claim nearest(picks_in(statements), path) == (nearest(inside, path) else top)
+
+  earlier = picks_in(statements[..i])
+  later = picks_in(statements[i + 1..])
+  prove statements == statements[..i] + [statement] + statements[i + 1..]
+  prove picks_in(statements) == earlier + ([top] + inside) + later
+  prove every j, other in statements { j == i or not is_under(path, other.path) }
+  none_is_nearest(statements[..i], path)
+  none_is_nearest(statements[i + 1..], path)
+  exceptions_stay_below(statement)
+  nearest_of_both([top], inside, path)
+  nearest_of_both(earlier, [top] + inside, path)
+  nearest_of_both(earlier + ([top] + inside), later, path)
+}
+
+proof fn nearest_of_both(a: [Pick], b: [Pick], path: [Text]) {
+  decreases path.size
+  claim nearest(a + b, path) == match (nearest(a, path), nearest(b, path)) {
+    (some(first), some(second)) => if first.path.size >= second.path.size {
+      nearest(a, path)
+    } else {
+      nearest(b, path)
+    }
+    (some(_), none) => nearest(a, path)
+    (none, _) => nearest(b, path)
+  }
+
+  prove pick_at(a + b, path) == (pick_at(a, path) else pick_at(b, path))
+
+  if not path.is_empty() { nearest_of_both(a, b, path[..path.size - 1]) }
+}
