@@ -1,6 +1,6 @@
 // The package's promises, stated about the calls that a user makes. This file is only here for its
 // proofs, and users can't import it.
-import ./branches { Factor, Leaf, Statement, Summary, summarize }
+import ./branches { Factor, Leaf, Statement, Summaries, Summary, summarize }
 import ./core/meaning { Rival, factor_of, followers, gaps_of, total_error }
 import ./core/summary {
   are_side_by_side, are_below, are_totals_of, counts_its_followers, gaps_in, picks_in,
@@ -95,6 +95,19 @@ pub proof fn each_leaf_follows_its_nearest_statement(
 pub proof fn each_miss_is_listed_once(leaves: [Leaf], size: Size, factors: [Factor]) {
   claim if summarize(leaves, size, factors) returns story {
     is_permutation(gaps_in(story.misses), gaps_of(picks_in(story.statements), leaves))
+  }
+}
+
+// The promises above all follow from `is_best`, so they hold for each size of one search too.
+pub proof fn one_search_serves_each_size(
+  leaves: [Leaf],
+  limit: Size,
+  size: Size,
+  factors: [Factor],
+) {
+  require size <= limit
+  claim if Summaries.new(leaves, limit, factors) returns all and all.best(size) returns story {
+    summary.is_best(story, leaves, factors, size)
   }
 }
 
