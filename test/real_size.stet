@@ -7,6 +7,13 @@ fn check(name: Str, leaves: [Leaf], max_statements: Size, planted: Int) {
   if summary.size != planted or summary.totals.error != 0 {
     panic("{name}: expected {planted} statements and no error, but got:\n{summary}")
   }
+
+  if "{summary}".lines().size != planted + 1 { panic("{name}: a statement wasn't printed") }
+  for each in leaves {
+    if summary.factor_for(each.path).units != each.after * 100 {
+      panic("{name}: {each.path} follows the wrong statement")
+    }
+  }
 }
 
 fn leaf(path: [Text], percent: Int) -> Leaf { Leaf { path, before: 100, after: percent } }
@@ -29,4 +36,11 @@ fn main() {
   })
 
   check("deep", deep, 20, 10)
+
+  // Each level has two leaves and a new factor, so every statement is an exception to the last.
+  nested = List.filled_by(2_000, i => {
+    leaf(List.filled(i / 2, Text("down")) + ["here {i % 2}"], 50 + 100 * (i / 2 % 2))
+  })
+
+  check("nested", nested, 1_000, 1_000)
 }

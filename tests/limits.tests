@@ -1,4 +1,5 @@
 import branches { Factor, Leaf, summarize }
+import ./model { expect_true_report }
 
 const max_total = 400_000_000_000_000
 
@@ -17,4 +18,33 @@ test "the largest figures and the most extreme factors don't overflow" {
 test "a figure of 1 can grow to the limit, and be explained exactly" {
   leaves = [Leaf { path: ["a"], before: 1, after: max_total - 1 }]
   expect summarize(leaves, 1, [Factor(max_total - 1)]).totals.error == 0
+}
+
+type Shares = List<(i8, i8)> where 1 <= it.size <= 6
+type Units = List<Int> where it.size <= 3
+
+test "figures that reach the limit together are reported and printed, with any factors" (
+  shares: Shares,
+  units: Units,
+) {
+  whole = shares.sum(((before, after)) => Int(before).abs() + Int(after).abs())
+  scale = max_total / max(whole, 1)
+  leaves = List.filled_by(shares.size, i => {
+    Leaf { path: ["{i % 2}", "{i}"], before: scale * shares[i].0, after: scale * shares[i].1 }
+  })
+
+  factors = units.map(n => Factor.units(n)) + [-100, -1, 0, 1, 2, 100]
+  story = summarize(leaves, each(1, 3), factors)
+  expect_true_report(story, leaves, factors)
+  expect "{story}".lines().size == story.size + 1
+}
+
+test "the largest change and the largest factors print exactly" {
+  expect "{summarize([Leaf { path: ["a"], before: max_total, after: 0 }], 0)}"
+    == "change -400,000,000,000,000: explained 0, unexplained -400,000,000,000,000, "
+      + "error 400,000,000,000,000"
+
+  leaves = [Leaf { path: ["a"], before: 1, after: 1 - max_total }]
+  expect "{summarize(leaves, 1, [Factor(1 - max_total)]).statements[0]}"
+    == "a down 40,000,000,000,000,000%"
 }
