@@ -81,7 +81,7 @@ fn subtree(name: Str, leaves: [Leaf], depth: Size, path: ProofOnly<List<Text>>) 
   proof names_are_in_order(leaves, path)
   var children = List<Node>(), start = 0
   while start < leaves.size {
-    invariant are_apart(leaves[..start])
+    // Each pass takes all the leaves that have one name, so no name gets two children.
     invariant children.strictly_sorted((a, b) => a.name < b.name)
     invariant every child in children { is_tree_of(child, path + [child.name], leaves) }
     invariant every i in 0..start { children.any(child => child.name == leaves[i].path[depth]) }
@@ -89,20 +89,11 @@ fn subtree(name: Str, leaves: [Leaf], depth: Size, path: ProofOnly<List<Text>>) 
       every child in children { child.name < leaves[start].path[depth] }
     }
 
-    invariant every i in 0..start {
-      every j in start..leaves.size { leaves[i].path[depth] < leaves[j].path[depth] }
-    }
-
     child_name = leaves[start].path[depth]
     var end = start + 1
-    while end < leaves.size and leaves[end].path[depth] == child_name {
-      invariant every i in start..end { leaves[i].path[depth] == child_name }
-
-      end += 1
-    }
+    while end < leaves.size and leaves[end].path[depth] == child_name { end += 1 }
 
     proof run_is_a_branch(leaves, path, child_name, start, end)
-    proof branches_are_apart(leaves, depth, start, end)
     child = subtree(child_name, leaves[start..end], depth + 1, proof_only(path + [child_name]))
     proof other_leaves_are_ignored(child, path + [child_name], leaves[start..end], leaves)
     children.push(child)

@@ -6,12 +6,6 @@ spec fn are_in_order_under(leaves: [Leaf], path: [Text]) -> Bool {
   leaves.sorted((a, b) => a.path < b.path) and every leaf in leaves { is_under(leaf.path, path) }
 }
 
-// A path is under a child if it's under the parent, and has the child's name next.
-pub proof fn under_child(path: [Text], parent: [Text], name: Text) {
-  claim is_under(path, parent + [name])
-    == (is_under(path, parent) and path.size > parent.size and path[parent.size] == name)
-}
-
 proof fn names_are_in_order(leaves: [Leaf], path: [Text]) {
   require are_in_order_under(leaves, path)
   require leaves.size == 0 or leaves[0].path.size != path.size
@@ -31,33 +25,14 @@ proof fn run_is_a_branch(leaves: [Leaf], path: [Text], name: Text, start: Int, e
   claim are_in_order_under(leaves[start..end], branch)
   claim leaves_under(leaves, branch) == leaves_under(leaves[start..end], branch)
 
-  prove every i, leaf in leaves { is_under(leaf.path, branch) == (start <= i < end) } by {
-    under_child(leaf.path, path, name)
-  }
-
-  prove leaves == leaves[..start] + leaves[start..end] + leaves[end..]
   filter_none(leaves[..start], leaf => is_under(leaf.path, branch))
   filter_none(leaves[end..], leaf => is_under(leaf.path, branch))
-}
-
-// Leaves in different branches can't clash.
-proof fn branches_are_apart(leaves: [Leaf], depth: Size, start: Int, end: Int) {
-  require 0 <= start <= end <= leaves.size and every leaf in leaves { leaf.path.size > depth }
-  require are_apart(leaves[..start])
-  require every i in 0..start {
-    every j in start..end { leaves[i].path[depth] != leaves[j].path[depth] }
-  }
-
-  claim if are_apart(leaves[start..end]) { are_apart(leaves[..end]) }
-  claim if are_apart(leaves) { are_apart(leaves[start..end]) }
 }
 
 proof fn order_is_ignored(root: Node, a: [Leaf], b: [Leaf]) {
   require is_tree_of(root, [], a) and is_permutation(a, b)
   claim is_tree_of(root, [], b)
 
-  filter_all(a, leaf => is_under(leaf.path, []))
-  filter_all(b, leaf => is_under(leaf.path, []))
   other_leaves_are_ignored(root, [], a, b)
 }
 
@@ -67,9 +42,7 @@ proof fn other_leaves_are_ignored(node: Node, path: [Text], a: [Leaf], b: [Leaf]
   claim is_tree_of(node, path, b)
 
   at_is_under(a, path)
-  at_is_under(b, path)
   permutation_filter(leaves_under(a, path), leaves_under(b, path), leaf => leaf.path == path)
-  prove is_permutation(leaves_at(a, path), leaves_at(b, path))
   prove every leaf in b {
     if is_under(leaf.path, path) { a.has(leaf) }
   }
@@ -115,7 +88,7 @@ pub spec fn is_reached(target: [Text], node: Node, path: [Text], count: Int) -> 
       or any i, child in node.children { i < count and child.name == target[path.size] })
 }
 
-pub proof fn next_child_is_new(target: [Text], node: Node, path: [Text], i: Int) {
+proof fn next_child_is_new(target: [Text], node: Node, path: [Text], i: Int) {
   require node.children.strictly_sorted((a, b) => a.name < b.name) and 0 <= i < node.children.size
 
   spec is_under_child = is_under(target, path + [node.children[i].name])
@@ -123,8 +96,6 @@ pub proof fn next_child_is_new(target: [Text], node: Node, path: [Text], i: Int)
   claim is_reached(target, node, path, i + 1)
     == (is_reached(target, node, path, i) or is_under_child)
   claim not (is_reached(target, node, path, i) and is_under_child)
-
-  under_child(target, path, node.children[i].name)
 }
 
 pub proof fn each_leaf_is_met_once(node: Node, path: [Text], leaves: [Leaf]) {

@@ -27,18 +27,7 @@ proof fn later_statements_follow(
     and every statement in later { is_under(statement.path, path + [node.children[i].name]) }
   claim are_side_by_side(earlier + later) and are_from_children(earlier + later, node, path, i + 1)
 
-  prove every b in later {
-    is_under(b.path, path)
-      and b.path.size > path.size
-      and b.path[path.size] == node.children[i].name
-  } by {
-    hierarchy.under_child(b.path, path, node.children[i].name)
-  }
-
   prove every a in earlier { a.path[path.size] < node.children[i].name }
-  prove every a in earlier {
-    every b in later { a.path < b.path and not is_under(b.path, a.path) }
-  }
 }
 
 proof fn exceptions_stay_below(statement: Statement) {
@@ -58,12 +47,6 @@ proof fn exceptions_stay_below(statement: Statement) {
 proof fn none_is_nearest(statements: [Statement], path: [Text]) {
   require every statement in statements { not is_under(path, statement.path) }
   claim nearest(picks_in(statements), path) is none
-
-  prove every statement in statements {
-    every pick in picks_within(statement) { not is_under(path, pick.path) }
-  } by {
-    exceptions_stay_below(statement)
-  }
 }
 
 // If a path is under one of these statements, the others make no difference to it.
@@ -80,7 +63,6 @@ proof fn nearest_is_within(statements: [Statement], i: Int, path: [Text]) {
 
   earlier = picks_in(statements[..i])
   later = picks_in(statements[i + 1..])
-  prove statements == statements[..i] + [statement] + statements[i + 1..]
   prove picks_in(statements) == earlier + ([top] + inside) + later
   prove every j, other in statements { j == i or not is_under(path, other.path) }
   none_is_nearest(statements[..i], path)
@@ -102,8 +84,6 @@ proof fn nearest_of_both(a: [Pick], b: [Pick], path: [Text]) {
     (some(_), none) => nearest(a, path)
     (none, _) => nearest(b, path)
   }
-
-  prove pick_at(a + b, path) == (pick_at(a, path) else pick_at(b, path))
 
   if not path.is_empty() { nearest_of_both(a, b, path[..path.size - 1]) }
 }

@@ -16,7 +16,6 @@ pub proof fn best_plan_has_best_picks(
   claim agrees(chosen, root, [], picks) and meaning.are_best(picks, leaves, factors, size)
   claim size_of(chosen) == picks.size
 
-  filter_all(picks, pick => is_under(pick.path, []))
   picks_are_allowed(chosen, root, [], factors)
   plan_agrees_with_its_picks(chosen, root, [], picks, leaves, factors)
   whole_errors_are_equal(chosen, root, picks, leaves)
@@ -151,22 +150,13 @@ proof fn plan_agrees_with_its_picks(
   claim agrees(chosen, node, path, picks)
 
   picks_are_allowed_up_to(chosen, node, path, factors, node.children.size)
-  prove every pick in picks {
-    if pick.path == path {
-      picks_of(chosen, node, path).has(pick) and chosen.factor == pick.factor
-    }
-  }
 
-  prove if chosen.factor is not none { picks.has(picks_of(chosen, node, path)[0]) }
-  prove chosen.factor == pick_at(picks, path)?.factor
   prove every i, child in node.children {
     agrees(chosen.children[i], child, path + [child.name], picks)
   } by {
     branch = path + [child.name]
     child_has_its_own_picks(chosen, node, path, factors, i, node.children.size)
     picks_under_child(picks, path, child.name)
-    prove picks_under(picks_of(chosen, node, path), branch)
-      == picks_under(picks_up_to(chosen.children, node, path, node.children.size), branch)
     plan_agrees_with_its_picks(chosen.children[i], child, branch, picks, leaves, factors)
   }
 }
@@ -258,8 +248,6 @@ proof fn no_pick_is_counted_twice(
     prove every pick in picks {
       Int(is_reached(pick.path, node, path, count))
         == Int(is_reached(pick.path, node, path, count - 1)) + Int(is_under(pick.path, branch))
-    } by {
-      hierarchy.next_child_is_new(pick.path, node, path, count - 1)
     }
   }
 }

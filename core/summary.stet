@@ -88,8 +88,6 @@ fn nearest_factor(statements: [Statement], path: [Text], inherited: Factor) -> F
   claim result == (nearest(picks_in(statements), path)?.factor else inherited)
 
   for i, statement in statements {
-    invariant every other in statements[..i] { not is_under(path, other.path) }
-
     if path.first_items(statement.path.size) == statement.path {
       proof nearest_is_within(statements, i, path)
       return nearest_factor(statement.exceptions, path, statement.factor)

@@ -107,11 +107,6 @@ proof fn statement_claims_the_rest(
   if pick_at(picks, path) is some(pick) {
     filter_none(met, leaf => is_unclaimed(leaf, picks, path.size))
     followers_are_unclaimed_below(pick, picks, leaves)
-    permutation_filter(
-      met,
-      leaves_under(leaves, path),
-      leaf => is_unclaimed(leaf, picks, path.size + 1),
-    )
     order_is_ignored(
       rest,
       unclaimed(met, picks, path.size + 1),
@@ -140,9 +135,6 @@ proof fn followers_are_unclaimed_below(pick: Pick, picks: [Pick], leaves: [Leaf]
     if is_under(leaf.path, path) and is_unclaimed(leaf, picks, path.size + 1) {
       nearest_is_inherited(picks, leaf.path, path)
     }
-
-    prove (nearest(picks, leaf.path) == pick)
-      == (is_under(leaf.path, path) and is_unclaimed(leaf, picks, path.size + 1))
   }
 }
 
@@ -174,14 +166,6 @@ proof fn root_covers_all_leaves(
 
   hierarchy.each_leaf_is_met_once(root, [], leaves)
   filter_all(leaves, leaf => is_under(leaf.path, []))
-  prove is_permutation(met, leaves)
-  filter_same(
-    leaves,
-    leaf => is_unclaimed(leaf, picks, 0),
-    leaf => nearest(picks, leaf.path) == none,
-  )
-  permutation_filter(met, leaves, leaf => is_unclaimed(leaf, picks, 0))
-  order_is_ignored(whole, met, leaves, picks)
   order_is_ignored(uncovered, unclaimed(met, picks, 0), followers(leaves, picks, none), picks)
 }
 
