@@ -21,4 +21,4 @@
 - A factor may be negative, for figures that changed sign. With no factors or no leaves, the summary has no statements.
 - "Up" and "down" describe the factor, so a loss that doubles is "up 100%".
 - A single leaf may have an empty path, and is then the whole hierarchy.
-- In printed text, a control character in a name is replaced with U+FFFD.
+- In printed text, including a refusal's, a control character or a direction mark in a name is replaced with U+FFFD.

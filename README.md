@@ -52,21 +52,30 @@ The `default_factors` are 0 to 2 in steps of 0.05, and then 2.5, 3, 4, 5 and 10.
 
 A search fails with `InvalidLeaves` if two leaves have the same path, a leaf has others below it, a path has over 1,000 names, or the magnitudes of all the figures add up to over 400 trillion.
 
-Time grows with nodes × factors × statements. With the default factors and five statements, 4,000 leaves take about 30 ms, and a million take about 6 s and 700 MB. Allowing 4,000 statements about 4,000 leaves takes a few seconds.
+Time grows with nodes × factors × statements. With the default factors and five statements, 4,000 leaves take about 30 ms, and a million take about 6 s and 700 MB. Allowing 4,000 statements about 4,000 leaves takes a few seconds. Very long paths cost more: 1,000 statements about 2,000 leaves that go 1,000 names deep take about 10 s.
 
 ## What's proved
 
-These hold whenever a call returns a summary. proved.stet states them for `summarize`, and core/plan.stet defines their terms.
+These hold whenever a call returns, for `summarize` and for each size of `Summaries`. They're about the leaves that you passed in. proved.stet states most of them, in terms that core/meaning.stet and core/summary.stet define.
 
-- A summary has no more statements than you allowed, and uses only your factors.
-- The error that it reports is the real error of its statements on the hierarchy. No other choice of that many nodes and factors has less, and any shorter one has more.
+- A summary has no more statements than you allowed, counting its exceptions, and uses only your factors.
+- The error that it reports is the real error of its statements, with each leaf following the nearest one at or above it. No other list of paths and factors that you allowed has less, and any shorter one has more.
 - Allowing more statements never increases the error.
-- The explained and the unexplained change add up exactly to the change in the leaves that you passed in.
-- The statements and the uncovered leaves account for all of both amounts, and the misses add up to what's unexplained. What a statement explains is its `before` total times its growth.
+- The explained and the unexplained change add up exactly to the change in your leaves.
+- Each leaf is counted once. A statement's totals are those of the leaves that follow it, `uncovered` has the rest, and `totals` has them all. What a statement explains is its `before` total times its growth.
+- Each statement is listed once, directly inside the nearest one above it, and in order of path.
+- `misses` has each leaf that isn't predicted exactly, once, with its path and amount, and nothing else. The largest come first.
+- `factor_for` returns the factor of the nearest statement at or above any path, or 1 if there's none.
+- A search fails for the four reasons above, and for no other.
+
+The proofs assume the claims of Stet's standard library, such as that a sort sorts. They stop at the values in a `Summary`, and say nothing about a call that panics.
 
 ## What's only tested
 
-- That each leaf is put at the right place in the hierarchy. Only the hierarchy's totals are proved to match the leaves.
-- Which leaves go into each statement's totals, how the statements are nested, each single miss, and `factor_for`. These and the point above are compared with a model that tries every summary of small hierarchies.
-- That valid input is never refused and never panics. Arithmetic and indexes are checked as the code runs, and tests try the largest figures, the most extreme factors and the longest paths.
-- The printed text, and how ties are broken.
+- That valid input never panics. Arithmetic, indexes and the size that's passed to `best` are checked as the code runs. Tests try figures that reach the limit, the most extreme factors, the longest paths and 1,000 nested statements.
+- The printed text, including that no control character in a name gets through.
+- Which reason and path a refusal gives.
+- How ties are broken, among summaries and among misses, and that the order of the leaves doesn't affect that.
+- The list of `default_factors`.
+
+Time and memory were measured by hand.
