@@ -1,5 +1,5 @@
 // Names come from the caller's data, so no text that's printed may pass on a character that could
-// start a line, or move a terminal's cursor.
+// start a line, or move a terminal's cursor, and no name may pass for another place.
 import branches { Leaf, summarize }
 
 // A line break, a return, a tab, an escape, a delete, a next-line and a change of direction.
@@ -15,6 +15,24 @@ test "a control character is replaced in a summary, a statement and a miss" {
   expect "{story}" == """
     hot\u{fffd}drinks / tea\u{fffd} up 100% (+100)
     change +101: explained +100, unexplained +1, error 1
+    """
+}
+
+test "a name can't pass for the whole hierarchy, for a path or for nothing" {
+  leaves = [
+    leaf(["everything"], 100, 50),
+    leaf(["beer / wine"], 100, 50),
+    leaf(["beer", "wine"], 100, 200),
+    leaf([""], 100, 110),
+    leaf(["soap"], 9_000, 9_000),
+  ]
+
+  expect "{summarize(leaves, 4)}" == """
+    "" up 10% (+10)
+    beer / wine up 100% (+100)
+    "beer / wine" down 50% (-50)
+    "everything" down 50% (-50)
+    change +10: explained +10, unexplained 0, error 0
     """
 }
 
