@@ -36,6 +36,37 @@ test "a name can't pass for the whole hierarchy, for a path or for nothing" {
     """
 }
 
+// Every name of up to three of these pieces, which are all that a printed place is made of.
+fn confusable_names() -> List<Text> {
+  pieces = ["", "a", " ", "/", " / ", "\"", "everything"]
+  var names = Set<Text>()
+  for a in pieces {
+    for b in pieces {
+      for c in pieces { names.add("{a}{b}{c}") }
+    }
+  }
+
+  names.keys()
+}
+
+test "no two paths read the same, in a statement or in a miss" {
+  names = confusable_names()
+  var paths: List<List<Text>> = [[]]
+  for name in names {
+    paths.push([name])
+    for other in names { paths.push([name, other]) }
+  }
+
+  var path_by_line = Map<Text, List<Text>>()
+  for path in paths {
+    story = summarize([leaf(path, 100, 201)], 1, [2])
+    for line in ["{story.statements[0]}", "{story.misses[0]}"] {
+      // A reader takes leading spaces for indentation.
+      expect path_by_line.get_or_insert(line.trim(), path) == path
+    }
+  }
+}
+
 fn refusal(leaves: [Leaf]) -> Text {
   _ = summarize(leaves, 1) catch e { return "{e}" }
   panic("the leaves weren't refused")
