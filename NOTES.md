@@ -22,3 +22,4 @@
 - "Up" and "down" describe the factor, so a loss that doubles is "up 100%".
 - A single leaf may have an empty path, and is then the whole hierarchy.
 - In printed text, including a refusal's, a control character or a direction mark in a name is replaced with U+FFFD.
+- In a printed statement or miss, a name is put in double quotes if it could be misread: if it's empty or "everything" in any case, begins with a quote, begins or ends with a space, or has a slash as a word of its own. A quote inside it is then doubled.

@@ -73,7 +73,7 @@ The proofs assume the claims of Stet's standard library, such as that a sort sor
 ## What's only tested
 
 - That valid input never panics. Arithmetic, indexes and the size that's passed to `best` are checked as the code runs. Tests try figures that reach the limit, the most extreme factors, the longest paths and 1,000 nested statements.
-- The printed text, including that no control character in a name gets through.
+- The printed text, including that no control character in a name gets through, and that a name such as "everything" or "beer / wine" can't pass for another place.
 - Which reason and path a refusal gives.
 - How ties are broken, among summaries and among misses, and that the order of the leaves doesn't affect that.
 - The list of `default_factors`.

@@ -1,13 +1,31 @@
 // The English for a summary's parts.
 import printf
+import unicode
 import ./plan { Factor, unchanged }
 import ./totals { Amount, Totals }
 
 type Percent = Decimal(2)
 
-// Control characters are replaced, so that a line break in a name can't pass for a statement.
+const root_name = "everything"
+const separator = " / "
+
 pub fn place(path: [Text]) -> Text {
-  if path.is_empty() { "everything" } else { printf.replace_control_chars(path.join(" / ")) }
+  if path.is_empty() { root_name } else { path.map(name => printed_name(name)).join(separator) }
+}
+
+// Control characters are replaced, so that a line break in a name can't pass for a statement.
+fn printed_name(name: Str) -> Text {
+  safe = printf.replace_control_chars(name)
+  if could_be_misread(safe) { "\"{safe.replace("\"", "\"\"")}\"" } else { safe }
+}
+
+// Whether a name without quotes could pass for another place, or for none.
+fn could_be_misread(name: Str) -> Bool {
+  name.is_empty()
+    or name != unicode.trim(name)
+    or name.equals_no_case_ascii(root_name)
+    or " {name} ".contains(separator)  // A slash at either end could join the real separator.
+    or name.starts_with("\"")
 }
 
 pub fn growth(factor: Factor) -> Text {

@@ -18,3 +18,10 @@ test signed {
 expect place([]) == "everything"
 expect place(["drinks", "thé"]) == "drinks / thé"
 expect place(["tea\nrice"]) == "tea\u{fffd}rice"
+
+test "only a name that could be misread is quoted" {
+  expect place(["beer/wine", `12" pizza`, "everything else"])
+    == `beer/wine / 12" pizza / everything else`
+  expect place(["Everything", "tea\u{a0}", "and /"]) == "\"Everything\" / \"tea\u{a0}\" / \"and /\""
+  expect place([`"best" buys`]) == `"""best"" buys"`
+}
