@@ -25,6 +25,22 @@ fn check(shape: Str, paths: [List<Text>]) {
 
 fn down(levels: Size) -> List<Text> { List.filled(levels, Text("down")) }
 
+// Makes about 50,000 nodes. The paths go down a shared trunk, and then part into separate twigs.
+// With `is_leafy`, each level of the trunk has a leaf too, so that it's no mere chain.
+fn tree(trunk: Size, twig: Size, is_leafy: Bool) -> List<List<Text>> {
+  twigs = List.filled_by(50_000 / twig, i => down(trunk) + ["line {i}"] + down(twig - 1))
+  if is_leafy {
+    twigs + List.filled_by(trunk, level => down(level) + ["side"])
+  } else {
+    twigs
+  }
+}
+
 fn main() {
   check("long paths", List.filled_by(100, i => [Text("line {i}")] + down(999)))
+
+  for (trunk, twig) in [(0, 1), (3, 3), (30, 30), (100, 900), (500, 500), (900, 100)] {
+    check("a bare trunk of {trunk} with twigs of {twig}", tree(trunk, twig, false))
+    check("a leafy trunk of {trunk} with twigs of {twig}", tree(trunk, twig, true))
+  }
 }
