@@ -3,8 +3,8 @@
 // All that a subtree needs to know about the rest of a plan is the factor that it inherits. So
 // `solve` works up from the leaves, with one curve for each candidate factor. Keeping all of those
 // curves would take a lot of memory, so it keeps only what's best to state at each node, which is
-// the same whatever the node inherits. `best_plan` then works back down, and recomputes the few
-// curves that it needs.
+// the same whatever the node inherits. `best_plan` then works back down. It recomputes a subtree's
+// curves for just the factor that the subtree follows, and again only where a statement changes it.
 import ./curve { Curve }
 import ./hierarchy { Node }
 import ./plan { Factor, Plan, error_of, error_up_to, is_allowed, miss, size_of, unchanged }
@@ -106,7 +106,8 @@ pub fn Search.best_plan(self, size: Size) -> Plan {
   require size <= @limit
   claim plan.is_best(result, @root, @factors, size)
 
-  errors = subtree_curve(@root, @solution, unchanged, @limit)
+  curves = curves_under(@root, @solution, unchanged, @limit)
+  errors = with_statement(curves.silent, @solution.stated, @limit)
   count = curve.best_count(errors, size)
   prove every rival: Plan {
     if is_allowed(rival, @root, @factors) and size_of(rival) <= size {
@@ -116,34 +117,42 @@ pub fn Search.best_plan(self, size: Size) -> Plan {
     no_plan_beats_the_curve(rival, @root, @solution, @factors, unchanged, @limit)
   }
 
-  @subtree_plan(@root, @solution, unchanged, count)
+  @subtree_plan(@root, @solution, unchanged, curves, count)
 }
 
-fn subtree_curve(node: Node, solution: Solution, inherited: Factor, limit: Size) -> Curve {
-  claim result == curve_of(node, solution, inherited, limit)
+// The curves of a subtree under one factor, with a Curves for each Node. `silent` is the curve if
+// that node has no statement of its own.
+data Curves { silent: Curve, children: List<Curves> }
 
-  var silent = own_curve(node, inherited)
+fn curves_under(node: Node, solution: Solution, factor: Factor, limit: Size) -> Curves {
+  claim are_curves(result, node, solution, factor, limit)
+
+  var silent = own_curve(node, factor), children = List<Curves>()
   for i, child in node.children {
-    invariant silent == curve_up_to(node, solution.children, inherited, limit, i)
+    invariant silent == curve_up_to(node, solution.children, factor, limit, i)
 
-    silent = curve.join(silent, subtree_curve(child, solution.children[i], inherited, limit), limit)
+    below = curves_under(child, solution.children[i], factor, limit)
+    next = with_statement(below.silent, solution.children[i].stated, limit)
+    silent = curve.join(silent, next, limit)
+    children.push(below)
   }
 
-  with_statement(silent, solution.stated, limit)
+  Curves { silent, children }
 }
 
 // The curves of a node that follows one factor, as its children are added one at a time.
 // `joined[n]` covers the node and its first n children.
 data Steps { children: List<Curve>, joined: List<Curve> }
 
-fn steps_of(node: Node, solution: Solution, factor: Factor, limit: Size) -> Steps {
+fn steps_of(node: Node, solution: Solution, factor: Factor, curves: Curves, limit: Size) -> Steps {
+  proved require are_curves(curves, node, solution, factor, limit)
   claim are_steps(result, node, solution, factor, limit, node.children.size)
 
   var steps = Steps { children: [], joined: [own_curve(node, factor)] }
-  for i, child in node.children {
+  for i, below in curves.children {
     invariant are_steps(steps, node, solution, factor, limit, i)
 
-    next = subtree_curve(child, solution.children[i], factor, limit)
+    next = with_statement(below.silent, solution.children[i].stated, limit)
     steps.joined.push(curve.join(steps.joined[i], next, limit))
     steps.children.push(next)
   }
@@ -171,21 +180,23 @@ fn Search.subtree_plan(
   node: Node,
   solution: Solution,
   inherited: Factor,
+  take curves: Curves,
   count: Size,
 ) -> Plan {
   spec errors = curve_of(node, solution, inherited, @limit)
   proved require is_solved(node, solution, @factors, @limit) and count < errors.size
+  proved require are_curves(curves, node, solution, inherited, @limit)
   claim is_allowed(result, node, @factors) and size_of(result) == count
   claim error_of(result, node, inherited) == errors[count]
 
-  silent = steps_of(node, solution, inherited, @limit)
-  if not should_state(silent.joined[node.children.size], solution.stated, count) {
-    return Plan { factor: none, children: @child_plans(node, solution, inherited, silent, count) }
+  if not should_state(curves.silent, solution.stated, count) {
+    return Plan { factor: none, children: @child_plans(node, solution, inherited, curves, count) }
   }
 
+  // The old curves are dropped here, so that nested statements don't each keep a set.
   factor = solution.stated[count - 1].factor
-  steps = steps_of(node, solution, factor, @limit)
-  Plan { factor, children: @child_plans(node, solution, factor, steps, count - 1) }
+  curves = curves_under(node, solution, factor, @limit)
+  Plan { factor, children: @child_plans(node, solution, factor, curves, count - 1) }
 }
 
 // Returns the best plans for the children of a node that follows `factor`, with `count` statements
@@ -195,23 +206,25 @@ fn Search.child_plans(
   node: Node,
   solution: Solution,
   factor: Factor,
-  steps: Steps,
+  take curves: Curves,
   count: Size,
 ) -> List<Plan> {
+  spec errors = curve_up_to(node, solution.children, factor, @limit, node.children.size)
   proved require is_solved(node, solution, @factors, @limit)
-  proved require are_steps(steps, node, solution, factor, @limit, node.children.size)
-  proved require count < steps.joined[node.children.size].size
+  proved require are_curves(curves, node, solution, factor, @limit) and count < errors.size
   claim result.size == node.children.size and result.sum(each => size_of(each)) == count
   claim every i, child in node.children { is_allowed(result[i], child, @factors) }
-  claim error_up_to(result, node, factor, result.size) == steps.joined[result.size][count]
+  claim error_up_to(result, node, factor, result.size) == errors[count]
 
+  steps = steps_of(node, solution, factor, curves, @limit)
   used = steps.share_out(count)
   var plans = List<Plan>()
-  for i, child in node.children {
+  for i, below in take curves.children {
     invariant plans.size == i and plans.sum(each => size_of(each)) == used[i]
     invariant error_up_to(plans, node, factor, i) == steps.joined[i][used[i]]
 
-    plans.push(@subtree_plan(child, solution.children[i], factor, used[i + 1] - used[i]))
+    share = used[i + 1] - used[i]
+    plans.push(@subtree_plan(node.children[i], solution.children[i], factor, below, share))
   }
 
   plans

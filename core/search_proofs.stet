@@ -2,7 +2,7 @@
 // `subtree_plan` builds one that meets it.
 part of search
 
-// What `subtree_curve` returns.
+// A subtree's curve, if it inherits this factor.
 spec fn curve_of(node: Node, solution: Solution, inherited: Factor, limit: Size) -> [Int] {
   lowered(
     curve_up_to(node, solution.children, inherited, limit, node.children.size),
@@ -81,6 +81,22 @@ spec fn are_best(choices: [Choice], factors: [Factor], following: [Curve], end: 
           and count < following[i].size
           and following[i][count] == choice.error
       }
+    }
+}
+
+// What `curves_under` returns.
+spec fn are_curves(
+  curves: Curves,
+  node: Node,
+  solution: Solution,
+  factor: Factor,
+  limit: Size,
+) -> Bool {
+  curves.silent == curve_up_to(node, solution.children, factor, limit, node.children.size)
+    and curves.children.size == node.children.size
+    and node.children.size <= solution.children.size
+    and every i, below in curves.children {
+      are_curves(below, node.children[i], solution.children[i], factor, limit)
     }
 }
 
