@@ -1,7 +1,7 @@
 // Compares the package with trying every possible summary.
 import branches { Factor, Leaf, Summaries }
 import random
-import ./model { Pick, add_if_apart, error_of, expect_true_report, nodes_of }
+import ./model { Pick, add_if_apart, error_of, expect_true_report, is_under, nodes_of }
 
 // The least error of any summary that has `picks` and up to `room` more statements about `nodes`.
 fn least_error(
@@ -88,5 +88,17 @@ test "leaves are refused exactly when one's path is at or below another's" (path
     expect branches.summarize(all_leaves, 1) succeeds
   } else {
     expect branches.summarize(all_leaves, 1) fails :repeated_path(_) | :leaf_is_also_branch(_)
+  }
+}
+
+test "a refusal names a path that has the fault that it says" (paths: Paths) {
+  leaves = paths.map(names => Leaf { path: path_of(names), before: 1, after: 2 })
+  _ = branches.summarize(leaves, 1) catch e {
+    expect match e {
+      :repeated_path(path) => leaves.count(leaf => leaf.path == path) > 1
+      :leaf_is_also_branch(path) => leaves.any(leaf => leaf.path == path)
+        and leaves.any(leaf => leaf.path != path and is_under(leaf.path, path))
+      :path_too_long(_) | :total_too_large => false
+    }
   }
 }
