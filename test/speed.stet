@@ -1,6 +1,10 @@
 // Reading five statements out of a search has to take less time than the search, which tries all
-// 46 default factors at every node. Both are timed here, so a slow machine doesn't matter.
-import branches { Leaf, Summaries }
+// 46 factors at every node. Both are timed here, so a slow machine doesn't matter.
+import branches { Factor, Leaf, Summaries }
+
+// These aren't the defaults, since each factor that's added there would let `best` take longer.
+const factors: List<Factor> =
+  List.filled_by(41, step => Factor.units(step * 500)) + [2.5, 3, 4, 5, 10]
 
 fn time_to_read(summaries: Summaries) -> Duration {
   start = Clock.monotonic()
@@ -12,7 +16,7 @@ fn check(shape: Str, paths: [List<Text>]) {
   leaves =
     List.filled_by(paths.size, i => Leaf { path: paths[i], before: 100, after: i * 37 % 200 })
   start = Clock.monotonic()
-  summaries = Summaries.new(leaves, 5)
+  summaries = Summaries.new(leaves, 5, factors)
   searching = Clock.monotonic() - start
 
   // The machine may pause, so one quick try is enough.
