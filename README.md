@@ -28,6 +28,8 @@ change -142: explained -140, unexplained -2, error 8
 
 Each leaf follows the nearest statement at or above it, and is taken as unchanged if there's none. The number in parentheses is the change that a statement explains, leaving out its exceptions. Juice is 5 below what the summary says and bread is 3 above, so -2 is **unexplained**. The **error** counts both as positive, which makes 8, and that's what the search minimizes.
 
+"Up" and "down" describe the factor, and the amount beside them shows which way the money went. So if returns go from -100 to -200, the loss has doubled, and that prints as `returns up 100% (-100)`.
+
 demo/main.stet finds the story in 4,000 product lines, and shows how the error falls with each statement. Run it with `stet run demo/main.stet`.
 
 ## Calls
@@ -46,9 +48,9 @@ demo/main.stet finds the story in 4,000 product lines, and shows how the error f
 | `Totals` | `before`, `after`, `change()`, `explained`, `unexplained` and `error`. |
 | `Miss` | A leaf's `path`, and how much of its change is `unexplained`. |
 
-Figures are whole numbers in any one unit, such as cents, and may be negative. A `Factor` has four decimal places, and so does an `Amount` such as `explained`, so nothing is ever rounded. No factor explains a figure that started at 0.
+Figures are whole numbers in any one unit, such as cents, and may be negative. A `Factor` has four decimal places, and so does an `Amount` such as `explained`, so nothing is ever rounded. No factor explains a figure that started at 0, so its change is a miss.
 
-The `default_factors` are 0 to 2 in steps of 0.05, and then 2.5, 3, 4, 5 and 10. To pass your own, write `summarize(sales, 3, [0.5, 1, 1.1])`. Include 1 if an exception may say "unchanged".
+There are 86 `default_factors`, in rising order: 0 to 0.7 in steps of 0.05, 0.75 to 1.25 in steps of 0.01, 1.3 to 2 in steps of 0.05, and then 2.5, 3, 4, 5 and 10. Of two that fit equally well, the smaller wins. A change of half a percent or less needs factors of your own. To pass them, write `summarize(sales, 3, [0.995, 1, 1.005])`, and only those are used. Include 1 if an exception may say "unchanged".
 
 A search fails with `InvalidLeaves` if two leaves have the same path, a leaf has others below it, a path has over 1,000 names, or the magnitudes of all the figures add up to over 400 trillion.
 

@@ -18,9 +18,14 @@ pub type Statement = summary.Statement
 pub type Miss = summary.Miss
 pub type Summary = summary.Summary
 
-// Every 5% from nothing left to doubled, and then a few larger multiples.
+// Every 5% from nothing left to doubled, with every 1% from down 25% to up 25%, and then a few
+// larger multiples. They're in rising order, so the smaller of two wins a tie.
 pub const default_factors: List<Factor> =
-  List.filled_by(41, step => Factor.units(step * 500)) + [2.5, 3, 4, 5, 10]
+  steps(0, 0.7, 0.05) + steps(0.75, 1.25, 0.01) + steps(1.3, 2, 0.05) + [2.5, 3, 4, 5, 10]
+
+fn steps(first: Factor, last: Factor, step: Factor) -> List<Factor> {
+  List.filled_by((last - first).units / step.units + 1, i => first + step * i)
+}
 
 // Returns the summary with the least error among those that have at most `max_statements`
 // statements and use only these factors.
