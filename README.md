@@ -72,6 +72,11 @@ These hold whenever a call returns, for `summarize` and for each size of `Summar
 - `factor_for` returns the factor of the nearest statement at or above any path, or 1 if there's none.
 - A search fails for the four reasons above, and for no other.
 
+Two more are proved for `summarize` when it's given no factors:
+
+- If every figure changed by the same whole percent, from down 25% to up 25%, and you allow any statements, the summary has no error and at most one statement.
+- The error is never more than with just these 46 factors: 0 to 2 in steps of 0.05, and 2.5, 3, 4, 5 and 10.
+
 The proofs assume the claims of Stet's standard library, such as that a sort sorts. They stop at the values in a `Summary`, and say nothing about a call that panics.
 
 ## What's only tested
@@ -80,7 +85,7 @@ The proofs assume the claims of Stet's standard library, such as that a sort sor
 - The printed text, including that no control character in a name gets through, and that a name such as "everything" or "beer / wine" can't pass for another place.
 - Which reason and path a refusal gives.
 - How ties are broken, among summaries and among misses, and that the order of the leaves doesn't affect that.
-- The list of `default_factors`.
+- The exact list of `default_factors`, its order, and that `Summaries.new` uses it too.
 - That `best` is quicker than the search for five statements, however long the paths are.
 
 The figures for time and memory were measured by hand.

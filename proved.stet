@@ -1,7 +1,7 @@
 // The package's promises, stated about the calls that a user makes. This file is only here for its
 // proofs, and users can't import it.
-import ./branches { Factor, Leaf, Statement, Summaries, Summary, summarize }
-import ./core/meaning { Rival, factor_of, followers, gaps_of, total_error }
+import ./branches { Factor, Leaf, Statement, Summaries, Summary, default_factors, summarize }
+import ./core/meaning { Pick, Rival, factor_of, followers, gaps_of, total_error }
 import ./core/summary {
   are_side_by_side, are_below, are_totals_of, counts_its_followers, gaps_in, picks_in,
 }
@@ -108,6 +108,35 @@ pub proof fn one_search_serves_each_size(
   require size <= limit
   claim if Summaries.new(leaves, limit, factors) returns all and all.best(size) returns story {
     summary.is_best(story, leaves, factors, size)
+  }
+}
+
+// These two are about a call that's given no factors.
+pub proof fn one_statement_tells_a_whole_percent(leaves: [Leaf], size: Size, percent: Int) {
+  require size >= 1, -25 <= percent <= 25
+  require every leaf in leaves { leaf.after * 100 == leaf.before * (100 + percent) }
+  claim if summarize(leaves, size) returns story { story.totals.error == 0 and story.size <= 1 }
+
+  everything = Pick { path: [], factor: Factor.units((100 + percent) * 100) }
+  prove every leaf in leaves { factor_of([everything], leaf.path) == everything.factor }
+  prove total_error([everything], leaves) == 0
+  nothing_fits_better(leaves, size, default_factors, Rival { picks: [everything] })
+}
+
+// These 46 are listed apart from the defaults, so that none can be dropped there by mistake.
+const coarse_factors: List<Factor> =
+  List.filled_by(41, step => Factor.units(step * 500)) + [2.5, 3, 4, 5, 10]
+
+pub proof fn finer_steps_never_hurt(leaves: [Leaf], size: Size) {
+  claim if summarize(leaves, size) returns story
+      and summarize(leaves, size, coarse_factors) returns rough {
+    story.totals.error <= rough.totals.error
+  }
+
+  prove every factor in coarse_factors { default_factors.has(factor) }
+
+  if summarize(leaves, size, coarse_factors) returns rough {
+    nothing_fits_better(leaves, size, default_factors, Rival { picks: picks_in(rough.statements) })
   }
 }
 

@@ -96,3 +96,11 @@ test "factors that are passed are the only ones used" {
   expect "{summary}" == "change +20: explained 0, unexplained +20, error 20"
   expect Summaries.new(leaves, 1, [0.5, 1, 1.1]).best(1) == summary
 }
+
+test "the same whole percent everywhere is one statement, even with losses and zeros" {
+  percent = each(-25..=25)
+  leaves =
+    List.filled_by(6, i => leaf(["{i % 2}", "{i}"], 100 * (i - 2), (100 + percent) * (i - 2)))
+  summary = summarize(leaves, each(1, 5))
+  expect summary.totals.error == 0 and summary.size == Int(percent != 0)
+}
