@@ -118,7 +118,6 @@ pub proof fn one_statement_tells_a_whole_percent(leaves: [Leaf], size: Size, per
   claim if summarize(leaves, size) returns story { story.totals.error == 0 and story.size <= 1 }
 
   everything = Pick { path: [], factor: Factor.units((100 + percent) * 100) }
-  prove every leaf in leaves { factor_of([everything], leaf.path) == everything.factor }
   prove total_error([everything], leaves) == 0
   nothing_fits_better(leaves, size, default_factors, Rival { picks: [everything] })
 }

@@ -51,6 +51,8 @@ proof fn other_leaves_are_ignored(node: Node, path: [Text], a: [Leaf], b: [Leaf]
     branch = path + [child.name]
     child_is_under(a, path, child.name)
     child_is_under(b, path, child.name)
+
+    // Both lists have the same leaves under this child, since they do under its parent.
     permutation_filter(
       leaves_under(a, path),
       leaves_under(b, path),

@@ -64,9 +64,13 @@ proof fn nearest_is_within(statements: [Statement], i: Int, path: [Text]) {
   earlier = picks_in(statements[..i])
   later = picks_in(statements[i + 1..])
   prove picks_in(statements) == earlier + ([top] + inside) + later
+
+  // The statements are side by side, so no other one covers this path.
   prove every j, other in statements { j == i or not is_under(path, other.path) }
   none_is_nearest(statements[..i], path)
   none_is_nearest(statements[i + 1..], path)
+
+  // An exception that covers the path is nearer than its statement.
   exceptions_stay_below(statement)
   nearest_of_both([top], inside, path)
   nearest_of_both(earlier, [top] + inside, path)
