@@ -54,9 +54,9 @@ There are 86 `default_factors`, in rising order: 0 to 0.7 in steps of 0.05, 0.75
 
 A search fails with `InvalidLeaves` if two leaves have the same path, a leaf has others below it, a path has over 1,000 names, or the magnitudes of all the figures add up to over 400 trillion.
 
-Time grows with nodes × factors × statements. With the default factors and five statements, 4,000 leaves take about 30 ms, and a million take about 6 s and 700 MB. Allowing 4,000 statements about 4,000 leaves takes a few seconds. Each call of `best` adds about a tenth of the search's time, and more if exceptions nest deeply: 1,000 of them, each inside the last, take about 3 s.
+Time grows with nodes × factors × statements. With the default factors and five statements, 4,000 leaves take about 20 ms, and a million take about 5 s and 510 MB. Allowing 4,000 statements about 4,000 leaves takes up to about 4 s and 130 MB. Each call of `best` adds about a tenth of the search's time, and more if exceptions nest deeply: 1,000 of them, each inside the last, take about 8 s.
 
-Memory also grows with a branch's children × statements, so set `max_statements` no higher than you need. Allowing 20,000 statements about 20,000 leaves in one branch takes over a minute and 3 GB.
+Memory also grows with a branch's children × statements, so set `max_statements` no higher than you need. Allowing 20,000 statements about 20,000 leaves in one branch takes about 95 s and 3 GB.
 
 ## What's proved
 
@@ -86,6 +86,6 @@ The proofs assume the claims of Stet's standard library, such as that a sort sor
 - Which reason and path a refusal gives.
 - How ties are broken, among summaries and among misses, and that the order of the leaves doesn't affect that.
 - The exact list of `default_factors`, its order, and that `Summaries.new` uses it too.
-- That `best` is quicker than the search for five statements, however long the paths are.
+- That `best` is quicker than a search of 46 factors for five statements, however long the paths are.
 
 The figures for time and memory were measured by hand.
