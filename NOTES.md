@@ -13,10 +13,6 @@
 
 ## Other rules that a user would notice
 - The error is the sum of the leaves' absolute misses.
-- A size means at most that many statements.
-- The default factors are those 46 and every step of 0.01 from 0.75 to 1.25. That makes 86, each listed once, in rising order.
-- "Up" and "down" describe the factor, so a loss that doubles is "up 100%". The amount beside it shows which way the money went.
-- No factor explains a figure that started at 0, so it's a miss, even if it's the whole change.
 - A search that allows thousands of statements may be slow, and there's no call for the errors alone.
 - The order of the leaves makes no difference to the summary. Names are compared exactly, byte by byte.
 - If a statement fits equally well on a branch or further down, it goes further down, so a branch with one child is never named in place of that child.
