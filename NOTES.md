@@ -10,6 +10,9 @@
 7. With the default factors, if every figure changed by the same whole percent, from down 25% to up 25%, one statement is enough to leave no error.
 8. No summary with the default factors has more error than it would with just these 46 of them: 0 to 2 in steps of 0.05, and 2.5, 3, 4, 5 and 10.
 9. Factors that I pass are the only ones used.
+10. In a bridge, the total before, plus the explained and unexplained like-for-like change, plus the new and the dropped, is exactly the total after.
+11. Every new or dropped line is counted once on its side, in one named group or among the rest, and no group's path has a continuing line at or below it.
+12. A bridge's like-for-like part is exactly the summary of the continuing lines alone. Adding, removing or changing a new, dropped or idle line never alters it.
 
 ## Other rules that a user would notice
 - The error is the sum of the leaves' absolute misses.
@@ -22,3 +25,9 @@
 - A single leaf may have an empty path, and is then the whole hierarchy.
 - In printed text, including a refusal's, a control character or a direction mark in a name is replaced with U+FFFD.
 - In a printed statement or miss, a name is put in double quotes if it could be misread: if it's empty or "everything" in any case, begins with a quote, begins or ends with a space, or has a slash as a word of its own. A quote inside it is then doubled.
+- A bridge is refused exactly when a summary of all the same leaves is, with the same reason and path. So an idle line can get it refused, though it makes no other difference.
+- In each largest branch with no continuing line, the new lines are one group and the dropped lines are another, even if they cancel to 0. A group is named by the deepest path that's at or above all of its lines.
+- Groups are listed by the magnitude of their change, largest first, and then in order of path. The first 3 on each side are named, unless I give another number. They use up no statements.
+- The order of the leaves makes no difference to a bridge.
+- A printed bridge leaves out its "new" or "dropped" row only if there are no such lines, and has no row for the lines in no named group. Names and numbers print as in a summary, and counts have commas. A change has a sign unless it's 0, and a total only if it's negative.
+- A bridge may take up to half as long again as a summary of the same leaves, even with a million of them, or with the longest paths.
