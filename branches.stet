@@ -3,7 +3,9 @@
 
 pub module
 
+import ./core/bridging
 import ./core/hierarchy
+import ./core/lines
 import ./core/plan
 import ./core/search
 import ./core/summary
@@ -17,6 +19,7 @@ pub type Totals = totals.Totals
 pub type Statement = summary.Statement
 pub type Miss = summary.Miss
 pub type Summary = summary.Summary
+pub type Bridge = bridging.Bridge
 
 // Every 5% from nothing left to doubled, with every 1% from down 25% to up 25%, and then a few
 // larger multiples. They're in rising order, so the smaller of two wins a tie.
@@ -73,4 +76,36 @@ pub fn Summaries.best(self, size: Size) -> Summary {
   chosen = @solved.best_plan(size)
   proof plan.best_plan_has_best_picks(chosen, @solved.root, @leaves, @solved.factors, size)
   summary.of_plan(@solved.root, chosen, @leaves)
+}
+
+// Returns a report that keeps new and dropped lines apart from the summary of the continuing ones.
+pub fn bridge(leaves: [Leaf], max_statements: Size, factors: [Factor] = default_factors) -> Bridge
+    fails InvalidLeaves {
+  Bridges.new(leaves, max_statements, factors).best(max_statements)
+}
+
+// The bridge for each number of statements up to `max_statements`, from one search.
+pub type Bridges { like_for_like: Summaries }
+
+pub fn Bridges.new(
+  leaves: [Leaf],
+  max_statements: Size,
+  factors: [Factor] = default_factors,
+) -> Bridges fails InvalidLeaves {
+  root = hierarchy.build(leaves)
+  like_for_like = Summaries {
+    solved: search.solve(lines.continuing_part(root), factors, max_statements),
+    leaves: proof_only(lines.of_kind(leaves, :continuing)),
+  }
+
+  Bridges { like_for_like }
+}
+
+pub fn Bridges.max_statements(self) -> Size { @like_for_like.max_statements() }
+
+// Returns the bridge whose like-for-like part is the best with at most `size` statements.
+pub fn Bridges.best(self, size: Size) -> Bridge {
+  require size <= @max_statements()
+
+  bridging.of_parts(@like_for_like.best(size))
 }
