@@ -4,6 +4,7 @@
 pub module
 
 import ./core/bridging
+import ./core/groups
 import ./core/hierarchy
 import ./core/lines
 import ./core/plan
@@ -19,6 +20,9 @@ pub type Totals = totals.Totals
 pub type Statement = summary.Statement
 pub type Miss = summary.Miss
 pub type Summary = summary.Summary
+pub type Tally = groups.Tally
+pub type Group = groups.Group
+pub type Side = groups.Side
 pub type Bridge = bridging.Bridge
 
 // Every 5% from nothing left to doubled, with every 1% from down 25% to up 25%, and then a few
@@ -78,27 +82,37 @@ pub fn Summaries.best(self, size: Size) -> Summary {
   summary.of_plan(@solved.root, chosen, @leaves)
 }
 
+const default_max_groups = 3
+
 // Returns a report that keeps new and dropped lines apart from the summary of the continuing ones.
-pub fn bridge(leaves: [Leaf], max_statements: Size, factors: [Factor] = default_factors) -> Bridge
-    fails InvalidLeaves {
-  Bridges.new(leaves, max_statements, factors).best(max_statements)
+// It names up to `max_groups` groups of new lines, and as many again of dropped ones.
+pub fn bridge(
+  leaves: [Leaf],
+  max_statements: Size,
+  factors: [Factor] = default_factors,
+  max_groups: Size = default_max_groups,
+) -> Bridge fails InvalidLeaves {
+  Bridges.new(leaves, max_statements, factors, max_groups).best(max_statements)
 }
 
 // The bridge for each number of statements up to `max_statements`, from one search.
-pub type Bridges { like_for_like: Summaries }
+pub type Bridges { like_for_like: Summaries, new: Side, dropped: Side }
 
 pub fn Bridges.new(
   leaves: [Leaf],
   max_statements: Size,
   factors: [Factor] = default_factors,
+  max_groups: Size = default_max_groups,
 ) -> Bridges fails InvalidLeaves {
   root = hierarchy.build(leaves)
+  new = groups.side_of(root, :new, max_groups)
+  dropped = groups.side_of(root, :dropped, max_groups)
   like_for_like = Summaries {
     solved: search.solve(lines.continuing_part(root), factors, max_statements),
     leaves: proof_only(lines.of_kind(leaves, :continuing)),
   }
 
-  Bridges { like_for_like }
+  Bridges { like_for_like, new, dropped }
 }
 
 pub fn Bridges.max_statements(self) -> Size { @like_for_like.max_statements() }
@@ -107,5 +121,5 @@ pub fn Bridges.max_statements(self) -> Size { @like_for_like.max_statements() }
 pub fn Bridges.best(self, size: Size) -> Bridge {
   require size <= @max_statements()
 
-  bridging.of_parts(@like_for_like.best(size))
+  bridging.of_parts(@like_for_like.best(size), @new, @dropped)
 }

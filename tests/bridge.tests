@@ -1,4 +1,4 @@
-import branches { Bridges, Leaf, bridge, summarize }
+import branches { Amount, Bridges, Group, Leaf, Tally, bridge, summarize }
 
 fn leaf(path: Str, before: Int, after: Int) -> Leaf {
   Leaf { path: path.words().map(word => Text(word)), before, after }
@@ -49,4 +49,49 @@ test "a bridge is refused just as its summary is, for a fault in any kind of lin
   long = [leaf("soap", 100, 110), leaf("a ".repeat(1_001), 0, 0)]
   expect bridge(long, 3) fails :path_too_long(_)
   expect summarize(long, 3) fails :path_too_long(_)
+}
+
+test "a bridge walks from the total before to the total after" {
+  report = bridge(changed_shop, 3)
+  expect report.before == 2_600 and report.after == 3_058 and report.change() == 458
+  expect report.new.count == 3 and report.new.change == 900
+  expect report.new.groups == [
+    Group { path: ["online"], count: 2, change: 800 },
+    Group { path: ["food", "cake"], count: 1, change: 100 },
+  ]
+
+  expect report.dropped.count == 1 and report.dropped.change == -300
+  expect report.dropped.groups == [Group { path: ["drinks", "cola"], count: 1, change: -300 }]
+
+  totals = report.like_for_like.totals
+  came_and_went = Amount(report.new.change + report.dropped.change)
+  expect Amount(report.before) + totals.explained + totals.unexplained + came_and_went == 3_058
+}
+
+const scattered = [
+  leaf("soap", 100, 110),
+  leaf("a", 0, 50),
+  leaf("B", 0, 50),
+  leaf("c", 0, -80),
+  leaf("d", 0, 20),
+  leaf("refunds", -30, 0),
+]
+
+test "lines in no named group are among the rest" {
+  expect bridge(scattered, 0, max_groups: 2).new.rest == Tally { count: 2, change: 70 }
+
+  unnamed = bridge(scattered, 0, max_groups: 0)
+  expect unnamed.new.groups.is_empty() and unnamed.new.rest == Tally { count: 4, change: 40 }
+  expect unnamed.dropped.groups.is_empty()
+  expect unnamed.dropped.rest == Tally { count: 1, change: 30 }
+
+  all_named = bridge(scattered, 0, max_groups: 1 << 56)
+  expect all_named.new.groups.size == 4 and all_named.new.rest == Tally { count: 0, change: 0 }
+}
+
+test "both kinds of search name three groups on each side, if they're given no number" {
+  leaves = scattered[..] + [leaf("x", 9, 0), leaf("y", 50, 0), leaf("z", 30, 0)]
+  report = each(bridge(leaves, 1), Bridges.new(leaves, 1).best(1))
+  expect report.new.groups.map(group => group.path.join(" ")) == ["c", "B", "a"]
+  expect report.dropped.groups.map(group => group.path.join(" ")) == ["y", "refunds", "z"]
 }
