@@ -1,6 +1,8 @@
 // A report that walks from the total before to the total after.
 import ./groups { Side }
 import ./summary { Summary }
+import ./totals { Amount }
+import ./wording
 
 pub type Bridge {
   // These two cover every line.
@@ -13,6 +15,24 @@ pub type Bridge {
 }
 
 pub Bridge is Equal
+
+// A row for each step of the walk, with its statements or its named groups below it.
+pub Bridge is Shown {
+  fn text(self) -> Text {
+    var out = "before {@before.with_commas()}\n"
+    out.add("like for like {wording.balance(@like_for_like.totals)}\n")
+    summary.add_lines(edit out, @like_for_like.statements, "  ")
+    add_side(edit out, "new", @new)
+    add_side(edit out, "dropped", @dropped)
+    out + "after {@after.with_commas()}, change {wording.signed(Amount(@change()))}"
+  }
+}
+
+fn add_side(edit out: Text, label: Str, side: Side) {
+  if side.count == 0 { return }
+  out.add("{label} {wording.change_in_lines(side.change, side.count)}\n")
+  for group in side.groups { out.add("  including {group}\n") }
+}
 
 // The whole change, which is exactly the like-for-like change plus the new and the dropped.
 pub fn Bridge.change(self) -> Int { @after - @before }

@@ -1,6 +1,7 @@
 // Gathers the new or the dropped lines into groups, and names the largest.
 import ./hierarchy { Node }
 import ./lines { Kind, kind_of }
+import ./wording
 
 // A number of lines, and their change in all.
 pub data Tally { count: Int, change: Int }
@@ -20,6 +21,13 @@ pub type Side {
 }
 
 pub Side is Equal
+
+// Such as "online +800 in 2 lines".
+pub Group is Shown {
+  fn text(self) -> Text {
+    "{wording.place(@path)} {wording.change_in_lines(@change, @count)}"
+  }
+}
 
 // Returns the lines of one kind, with up to `max_groups` of their groups named.
 pub fn side_of(root: Node, kind: Kind, max_groups: Size) -> Side {

@@ -63,16 +63,18 @@ pub Miss is Shown {
 pub Summary is Shown {
   fn text(self) -> Text {
     var out = ""
-    add_lines(edit out, @statements, 0)
-    out + wording.balance(@totals)
+    add_lines(edit out, @statements, "")
+    out + "change {wording.balance(@totals)}"
   }
 }
 
-fn add_lines(edit out: Text, statements: [Statement], depth: Size) {
+// Adds a line for each statement and its exceptions. Each line begins with `margin`.
+pub fn add_lines(edit out: Text, statements: [Statement], margin: Str, depth: Size = 0) {
   for statement in statements {
+    out.add(margin)
     if depth > 0 { out.add("{"  ".repeat(depth)}except ") }
     out.add("{statement} ({wording.signed(statement.totals.explained)})\n")
-    add_lines(edit out, statement.exceptions, depth + 1)
+    add_lines(edit out, statement.exceptions, margin, depth + 1)
   }
 }
 

@@ -1,4 +1,4 @@
-// The English for a summary's parts.
+// The English for the parts of a summary or a bridge.
 import printf
 import unicode
 import ./plan { Factor, unchanged }
@@ -39,8 +39,13 @@ pub fn signed(amount: Amount) -> Text {
   "{if amount > 0 { "+" } else { "" }}{readable(amount.text())}"
 }
 
+// Such as "+900 in 3 lines".
+pub fn change_in_lines(change: Int, count: Int) -> Text {
+  "{signed(Amount(change))} in {count.with_noun("line")}"
+}
+
 pub fn balance(totals: Totals) -> Text {
-  "change {signed(totals.change())}: explained {signed(totals.explained)}, "
+  "{signed(totals.change())}: explained {signed(totals.explained)}, "
     + "unexplained {signed(totals.unexplained)}, error {readable(totals.error.text())}"
 }
 
