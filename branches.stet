@@ -104,11 +104,12 @@ pub fn Bridges.new(
   factors: [Factor] = default_factors,
   max_groups: Size = default_max_groups,
 ) -> Bridges fails InvalidLeaves {
-  root = hierarchy.build(leaves)
+  var root = hierarchy.build(leaves)
   new = groups.side_of(root, :new, max_groups)
   dropped = groups.side_of(root, :dropped, max_groups)
+  lines.keep_continuing(edit root)
   like_for_like = Summaries {
-    solved: search.solve(lines.continuing_part(root), factors, max_statements),
+    solved: search.solve(root, factors, max_statements),
     leaves: proof_only(lines.of_kind(leaves, :continuing)),
   }
 

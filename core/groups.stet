@@ -49,10 +49,10 @@ pub fn side_of(root: Node, kind: Kind, max_groups: Size) -> Side {
 type Trail = top | below(Frozen<Trail>, Text)
 
 fn path_of(trail: Trail) -> List<Text> {
-  match trail {
-    :top => []
-    :below(parent, name) => path_of(parent.value) + [name]
-  }
+  :below(parent, name) = trail else return []
+  var path = path_of(parent.value)
+  path.push(name)
+  path
 }
 
 // A group that may be named.

@@ -11,20 +11,12 @@ pub table kind_of(before: Int, after: Int) -> Kind {
   _ | _ => :continuing
 }
 
-// Returns the tree that the continuing lines would have made alone. Building that from the leaves
+// Leaves the tree that the continuing lines would have made alone. Building that from the leaves
 // again would double a search's time when the paths are long.
-pub fn continuing_part(take node: Node) -> Node {
-  var children = List<Node>()
-  for child in take node.children {
-    kept = continuing_part(child)
-    if kept.before != 0 or not kept.children.is_empty() { children.push(kept) }
-  }
-
-  if kind_of(node.before, node.after) == :continuing {
-    Node { name: node.name, before: node.before, after: node.after, children }
-  } else {
-    Node { name: node.name, before: 0, after: 0, children }
-  }
+pub fn keep_continuing(edit node: Node) {
+  if kind_of(node.before, node.after) != :continuing { (node.before, node.after) = (0, 0) }
+  for edit child in node.children { keep_continuing(edit child) }
+  node.children.retain(child => child.before != 0 or not child.children.is_empty())
 }
 
 pub spec fn of_kind(leaves: [Leaf], kind: Kind) -> [Leaf] {
