@@ -12,6 +12,8 @@ import ./core/search
 import ./core/summary
 import ./core/totals
 
+part branches_proofs
+
 pub type Leaf = hierarchy.Leaf
 pub type InvalidLeaves = hierarchy.InvalidLeaves
 pub type Factor = plan.Factor
@@ -92,6 +94,8 @@ pub fn bridge(
   factors: [Factor] = default_factors,
   max_groups: Size = default_max_groups,
 ) -> Bridge fails InvalidLeaves {
+  claim succeeds == hierarchy.are_valid(leaves)
+
   Bridges.new(leaves, max_statements, factors, max_groups).best(max_statements)
 }
 
@@ -104,13 +108,25 @@ pub fn Bridges.new(
   factors: [Factor] = default_factors,
   max_groups: Size = default_max_groups,
 ) -> Bridges fails InvalidLeaves {
+  spec continuing = lines.of_kind(leaves, :continuing)
+  claim succeeds == hierarchy.are_valid(leaves)
+  claim if succeeds and Summaries.new(continuing, max_statements, factors) returns alone {
+    identical(result.like_for_like, alone)
+  }
+
   var root = hierarchy.build(leaves)
-  new = groups.side_of(root, :new, max_groups)
-  dropped = groups.side_of(root, :dropped, max_groups)
-  lines.keep_continuing(edit root)
+  new = groups.side_of(root, :new, max_groups, proof_only(leaves))
+  dropped = groups.side_of(root, :dropped, max_groups, proof_only(leaves))
+  lines.keep_continuing(edit root, proof_only([]), proof_only(leaves))
+  prove if hierarchy.build(continuing) returns alone { root == alone } by {
+    if hierarchy.build(continuing) returns alone {
+      hierarchy.tree_is_unique(root, alone, [], continuing)
+    }
+  }
+
   like_for_like = Summaries {
     solved: search.solve(root, factors, max_statements),
-    leaves: proof_only(lines.of_kind(leaves, :continuing)),
+    leaves: proof_only(continuing),
   }
 
   Bridges { like_for_like, new, dropped }
@@ -121,6 +137,7 @@ pub fn Bridges.max_statements(self) -> Size { @like_for_like.max_statements() }
 // Returns the bridge whose like-for-like part is the best with at most `size` statements.
 pub fn Bridges.best(self, size: Size) -> Bridge {
   require size <= @max_statements()
+  claim result.like_for_like == @like_for_like.best(size)
 
   bridging.of_parts(@like_for_like.best(size), @new, @dropped)
 }

@@ -1,6 +1,10 @@
 // The package's promises, stated about the calls that a user makes. This file is only here for its
 // proofs, and users can't import it.
-import ./branches { Factor, Leaf, Statement, Summaries, Summary, default_factors, summarize }
+import ./branches {
+  Bridges, Factor, Leaf, Statement, Summaries, Summary, bridge, default_factors, summarize,
+}
+import ./core/hierarchy
+import ./core/lines
 import ./core/meaning { Pick, Rival, factor_of, followers, gaps_of, total_error }
 import ./core/summary {
   are_side_by_side, are_below, are_totals_of, counts_its_followers, gaps_in, picks_in,
@@ -150,4 +154,43 @@ pub proof fn exceptions_are_inside_their_statement(statement: Statement) {
 
 pub proof fn any_path_follows_its_nearest_statement(story: Summary, path: [Text]) {
   claim story.factor_for(path) == factor_of(picks_in(story.statements), path)
+}
+
+// The kinds of line are written out here, so that the promises don't rest on the code's own table.
+spec fn continuing_in(leaves: [Leaf]) -> [Leaf] {
+  leaves.filter(leaf => leaf.before != 0 and leaf.after != 0)
+}
+
+pub proof fn like_for_like_is_the_summary_of_the_continuing(
+  leaves: [Leaf],
+  size: Size,
+  factors: [Factor],
+  max_groups: Size,
+) {
+  spec continuing = continuing_in(leaves)
+  claim if bridge(leaves, size, factors, max_groups) returns report
+      and summarize(continuing, size, factors) returns story {
+    report.like_for_like == story
+  }
+
+  prove continuing == lines.of_kind(leaves, :continuing)
+}
+
+pub proof fn other_lines_never_alter_like_for_like(
+  a: [Leaf],
+  b: [Leaf],
+  size: Size,
+  factors: [Factor],
+  max_groups: Size,
+) {
+  require continuing_in(a) == continuing_in(b)
+  claim if bridge(a, size, factors, max_groups) returns first
+      and bridge(b, size, factors, max_groups) returns second {
+    first.like_for_like == second.like_for_like
+  }
+
+  prove lines.of_kind(a, :continuing) == continuing_in(a)
+  prove lines.of_kind(b, :continuing) == continuing_in(b)
+
+  branches.searches_agree(a, b, size, factors, max_groups)
 }

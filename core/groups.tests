@@ -5,7 +5,8 @@ fn leaf(path: Str, before: Int, after: Int) -> Leaf {
 }
 
 fn outline(leaves: [Leaf], kind: Kind) -> List<Text> {
-  side_of(build(leaves), kind, 9).groups.map(group => "{group.path.join(" ")}: {group.count}")
+  side_of(build(leaves), kind, 9, proof_only(leaves)).groups
+    .map(group => "{group.path.join(" ")}: {group.count}")
 }
 
 test "a continuing line splits every branch above it, however deep it is" {

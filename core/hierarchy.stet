@@ -42,7 +42,7 @@ pub data Node { name: Text, before: Int, after: Int, children: List<Node> }
 // Returns the root, which has no name. The order of the leaves makes no difference.
 pub fn build(leaves: [Leaf]) -> Node fails InvalidLeaves {
   claim succeeds == are_valid(leaves)
-  claim if succeeds { is_tree_of(result, [], leaves) }
+  claim if succeeds { result.name == "" and is_tree_of(result, [], leaves) }
 
   var total: i128 = 0
   for i, leaf in leaves {
@@ -84,6 +84,7 @@ fn subtree(name: Str, leaves: [Leaf], depth: Size, path: ProofOnly<List<Text>>) 
     // Each pass takes all the leaves that have one name, so no name gets two children.
     invariant children.strictly_sorted((a, b) => a.name < b.name)
     invariant every child in children { is_tree_of(child, path + [child.name], leaves) }
+    invariant every child in children { has_leaf_under(leaves, path + [child.name]) }
     invariant every i in 0..start { children.any(child => child.name == leaves[i].path[depth]) }
     invariant if start < leaves.size {
       every child in children { child.name < leaves[start].path[depth] }
@@ -120,7 +121,8 @@ spec fn are_apart(leaves: [Leaf]) -> Bool {
 }
 
 // Whether `node` is the subtree at `path` in the hierarchy that these leaves describe. Following a
-// leaf's path leads to just one node, which holds that leaf's figures and no other's.
+// leaf's path leads to just one node, which holds that leaf's figures and no other's. Every
+// child leads to a leaf.
 pub spec fn is_tree_of(node: Node, path: [Text], leaves: [Leaf]) -> Bool {
   own = leaves_at(leaves, path)
   own.size <= 1
@@ -132,7 +134,12 @@ pub spec fn is_tree_of(node: Node, path: [Text], leaves: [Leaf]) -> Bool {
         node.children.any(child => child.name == leaf.path[path.size])
       }
     })
+    and (every child in node.children { has_leaf_under(leaves, path + [child.name]) })
     and every child in node.children { is_tree_of(child, path + [child.name], leaves) }
+}
+
+pub spec fn has_leaf_under(leaves: [Leaf], path: [Text]) -> Bool {
+  leaves.any(leaf => is_under(leaf.path, path))
 }
 
 // Whether `path` is at or below `ancestor`.

@@ -47,6 +47,11 @@ proof fn other_leaves_are_ignored(node: Node, path: [Text], a: [Leaf], b: [Leaf]
     if is_under(leaf.path, path) { a.has(leaf) }
   }
 
+  prove every leaf in a {
+    if is_under(leaf.path, path) { b.has(leaf) }
+  }
+
+  prove every child in node.children { has_leaf_under(b, path + [child.name]) }
   prove every child in node.children { is_tree_of(child, path + [child.name], b) } by {
     branch = path + [child.name]
     child_is_under(a, path, child.name)
@@ -59,6 +64,33 @@ proof fn other_leaves_are_ignored(node: Node, path: [Text], a: [Leaf], b: [Leaf]
       leaf => is_under(leaf.path, branch),
     )
     other_leaves_are_ignored(child, branch, a, b)
+  }
+}
+
+// Some leaves have only one tree, so it doesn't matter how that was made.
+pub proof fn tree_is_unique(a: Node, b: Node, path: [Text], leaves: [Leaf]) {
+  require is_tree_of(a, path, leaves) and is_tree_of(b, path, leaves) and a.name == b.name
+  claim a == b
+
+  names_are_shared(a, b, path, leaves)
+  names_are_shared(b, a, path, leaves)
+  same_members_sorted(names_in(a), names_in(b), (x, y) => x < y)
+  prove names_in(a) == names_in(b)
+  prove a.children.size == b.children.size
+  prove every i, child in a.children { child == b.children[i] } by {
+    prove names_in(a)[i] == names_in(b)[i]
+    tree_is_unique(child, b.children[i], path + [child.name], leaves)
+  }
+}
+
+spec fn names_in(node: Node) -> [Text] { node.children.map(child => child.name) }
+
+proof fn names_are_shared(a: Node, b: Node, path: [Text], leaves: [Leaf]) {
+  require is_tree_of(a, path, leaves) and is_tree_of(b, path, leaves)
+  claim every name in names_in(a) { names_in(b).has(name) }
+
+  prove every child in a.children { b.children.any(other => other.name == child.name) } by {
+    prove has_leaf_under(leaves, path + [child.name])
   }
 }
 

@@ -1,5 +1,7 @@
 // Tells the lines that were there both times from those that came or went.
-import ./hierarchy { Leaf, Node }
+import ./hierarchy { Leaf, Node, has_leaf_under, is_tree_of, is_under, leaves_at }
+
+part lines_proofs
 
 pub type Kind = continuing | new | dropped | idle
 
@@ -13,10 +15,33 @@ pub table kind_of(before: Int, after: Int) -> Kind {
 
 // Leaves the tree that the continuing lines would have made alone. Building that from the leaves
 // again would double a search's time when the paths are long.
-pub fn keep_continuing(edit node: Node) {
+pub fn keep_continuing(
+  edit node: Node,
+  path: ProofOnly<List<Text>>,
+  leaves: ProofOnly<List<Leaf>>,
+) {
+  spec continuing = of_kind(leaves, :continuing)
+  proved require is_tree_of(node, path, leaves)
+  claim terminates
+  claim node.name == old node.name and is_tree_of(node, path, continuing)
+
   if kind_of(node.before, node.after) != :continuing { (node.before, node.after) = (0, 0) }
-  for edit child in node.children { keep_continuing(edit child) }
+  proof own_line_is_counted(old node, path, leaves, :continuing)
+  for i, edit child in node.children {
+    invariant node.children.size == (old node).children.size
+    invariant every j, each in node.children { each.name == (old node).children[j].name }
+    invariant every j in i..node.children.size { node.children[j] == (old node).children[j] }
+    invariant every j in 0..i {
+      is_tree_of(node.children[j], path + [node.children[j].name], continuing)
+    }
+
+    // allow(deep-input): `build` refuses a path that's too long.
+    keep_continuing(edit child, proof_only(path + [child.name]), leaves)
+  }
+
+  spec cut = node.children
   node.children.retain(child => child.before != 0 or not child.children.is_empty())
+  proof bare_branches_go(old node, cut, node, path, leaves)
 }
 
 pub spec fn of_kind(leaves: [Leaf], kind: Kind) -> [Leaf] {

@@ -6,7 +6,7 @@ fn leaf(path: Str, before: Int, after: Int) -> Leaf {
 
 fn continuing_part(leaves: [Leaf]) -> Node {
   var root = build(leaves)
-  keep_continuing(edit root)
+  keep_continuing(edit root, proof_only([]), proof_only(leaves))
   root
 }
 
