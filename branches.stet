@@ -95,12 +95,24 @@ pub fn bridge(
   max_groups: Size = default_max_groups,
 ) -> Bridge fails InvalidLeaves {
   claim succeeds == hierarchy.are_valid(leaves)
+  claim if succeeds {
+    bridging.is_true_bridge(result, leaves, factors, max_statements, max_groups)
+  }
 
   Bridges.new(leaves, max_statements, factors, max_groups).best(max_statements)
 }
 
 // The bridge for each number of statements up to `max_statements`, from one search.
-pub type Bridges { like_for_like: Summaries, new: Side, dropped: Side }
+pub type Bridges {
+  like_for_like: Summaries,
+  new: Side,
+  dropped: Side,
+  leaves: ProofOnly<List<Leaf>>,
+  max_groups: ProofOnly<Size>,
+}
+  claim @like_for_like.leaves == lines.of_kind(@leaves, :continuing)
+  claim groups.is_true_side(@new, @leaves, :new, @max_groups)
+  claim groups.is_true_side(@dropped, @leaves, :dropped, @max_groups)
 
 pub fn Bridges.new(
   leaves: [Leaf],
@@ -110,6 +122,11 @@ pub fn Bridges.new(
 ) -> Bridges fails InvalidLeaves {
   spec continuing = lines.of_kind(leaves, :continuing)
   claim succeeds == hierarchy.are_valid(leaves)
+  claim if succeeds { result.leaves == leaves and result.max_groups == max_groups }
+  claim if succeeds {
+    result.like_for_like.solved.factors == factors and result.max_statements() == max_statements
+  }
+
   claim if succeeds and Summaries.new(continuing, max_statements, factors) returns alone {
     identical(result.like_for_like, alone)
   }
@@ -129,7 +146,13 @@ pub fn Bridges.new(
     leaves: proof_only(continuing),
   }
 
-  Bridges { like_for_like, new, dropped }
+  Bridges {
+    like_for_like,
+    new,
+    dropped,
+    leaves: proof_only(leaves),
+    max_groups: proof_only(max_groups),
+  }
 }
 
 pub fn Bridges.max_statements(self) -> Size { @like_for_like.max_statements() }
@@ -138,6 +161,8 @@ pub fn Bridges.max_statements(self) -> Size { @like_for_like.max_statements() }
 pub fn Bridges.best(self, size: Size) -> Bridge {
   require size <= @max_statements()
   claim result.like_for_like == @like_for_like.best(size)
+  claim bridging.is_true_bridge(result, @leaves, @like_for_like.solved.factors, size, @max_groups)
 
+  proof lines.kinds_add_up(@leaves)
   bridging.of_parts(@like_for_like.best(size), @new, @dropped)
 }

@@ -1,9 +1,11 @@
 // The package's promises, stated about the calls that a user makes. This file is only here for its
 // proofs, and users can't import it.
 import ./branches {
-  Bridges, Factor, Leaf, Statement, Summaries, Summary, bridge, default_factors, summarize,
+  Bridges, Factor, Leaf, Side, Statement, Summaries, Summary, bridge, default_factors, summarize,
 }
-import ./core/hierarchy
+import ./core/bridging
+import ./core/groups { is_tally_of, unnamed }
+import ./core/hierarchy { has_leaf_under, is_under, leaves_under }
 import ./core/lines
 import ./core/meaning { Pick, Rival, factor_of, followers, gaps_of, total_error }
 import ./core/summary {
@@ -161,6 +163,58 @@ spec fn continuing_in(leaves: [Leaf]) -> [Leaf] {
   leaves.filter(leaf => leaf.before != 0 and leaf.after != 0)
 }
 
+spec fn new_in(leaves: [Leaf]) -> [Leaf] {
+  leaves.filter(leaf => leaf.before == 0 and leaf.after != 0)
+}
+
+spec fn dropped_in(leaves: [Leaf]) -> [Leaf] {
+  leaves.filter(leaf => leaf.before != 0 and leaf.after == 0)
+}
+
+pub proof fn a_bridge_ends_at_the_total_after(
+  leaves: [Leaf],
+  size: Size,
+  factors: [Factor],
+  max_groups: Size,
+) {
+  claim if bridge(leaves, size, factors, max_groups) returns report {
+    totals = report.like_for_like.totals
+    report.before == leaves.sum(leaf => leaf.before)
+      and report.after == leaves.sum(leaf => leaf.after)
+      and (report.before + report.new.change + report.dropped.change) * 10_000
+          + totals.explained.units
+          + totals.unexplained.units
+        == report.after * 10_000
+  }
+}
+
+// Whether each of these lines is counted once, and no group has a continuing line under its path.
+spec fn counts_once(side: Side, its_lines: [Leaf], continuing: [Leaf]) -> Bool {
+  is_tally_of(side.count, side.change, its_lines)
+    and is_tally_of(side.rest.count, side.rest.change, unnamed(its_lines, side.groups))
+    and every i, group in side.groups {
+      is_tally_of(group.count, group.change, leaves_under(its_lines, group.path))
+        and not has_leaf_under(continuing, group.path)
+        and every j, other in side.groups { i == j or not is_under(other.path, group.path) }
+    }
+}
+
+pub proof fn each_new_or_dropped_line_is_counted_once(
+  leaves: [Leaf],
+  size: Size,
+  factors: [Factor],
+  max_groups: Size,
+) {
+  claim if bridge(leaves, size, factors, max_groups) returns report {
+    counts_once(report.new, new_in(leaves), continuing_in(leaves))
+      and counts_once(report.dropped, dropped_in(leaves), continuing_in(leaves))
+  }
+
+  prove lines.of_kind(leaves, :continuing) == continuing_in(leaves)
+  prove lines.of_kind(leaves, :new) == new_in(leaves)
+  prove lines.of_kind(leaves, :dropped) == dropped_in(leaves)
+}
+
 pub proof fn like_for_like_is_the_summary_of_the_continuing(
   leaves: [Leaf],
   size: Size,
@@ -193,4 +247,28 @@ pub proof fn other_lines_never_alter_like_for_like(
   prove lines.of_kind(b, :continuing) == continuing_in(b)
 
   branches.searches_agree(a, b, size, factors, max_groups)
+}
+
+// So the promises about a bridge hold for each size of one search too.
+pub proof fn one_search_serves_each_bridge(
+  leaves: [Leaf],
+  limit: Size,
+  size: Size,
+  factors: [Factor],
+  max_groups: Size,
+) {
+  require size <= limit
+  claim if Bridges.new(leaves, limit, factors, max_groups) returns all
+      and all.best(size) returns report {
+    bridging.is_true_bridge(report, leaves, factors, size, max_groups)
+  }
+
+  claim if Bridges.new(leaves, limit, factors, max_groups) returns all
+      and all.best(size) returns report
+      and Summaries.new(continuing_in(leaves), limit, factors) returns alone
+      and alone.best(size) returns story {
+    report.like_for_like == story
+  }
+
+  prove lines.of_kind(leaves, :continuing) == continuing_in(leaves)
 }

@@ -1,5 +1,8 @@
 // A report that walks from the total before to the total after.
-import ./groups { Side }
+import ./groups { Side, is_true_side }
+import ./hierarchy { Leaf }
+import ./lines { of_kind }
+import ./plan { Factor }
 import ./summary { Summary }
 import ./totals { Amount }
 import ./wording
@@ -13,6 +16,10 @@ pub type Bridge {
   pub readonly new: Side,
   pub readonly dropped: Side,
 }
+  claim (@before + @new.change + @dropped.change) * 10_000
+      + @like_for_like.totals.explained.units
+      + @like_for_like.totals.unexplained.units
+    == @after * 10_000
 
 pub Bridge is Equal
 
@@ -35,11 +42,33 @@ fn add_side(edit out: Text, label: Str, side: Side) {
 }
 
 // The whole change, which is exactly the like-for-like change plus the new and the dropped.
-pub fn Bridge.change(self) -> Int { @after - @before }
+pub fn Bridge.change(self) -> Int {
+  claim result * 10_000
+    == @like_for_like.totals.explained.units
+      + @like_for_like.totals.unexplained.units
+      + (@new.change + @dropped.change) * 10_000
+
+  @after - @before
+}
 
 // Only dropped lines add to the total before, and only new ones to the total after.
 pub fn of_parts(take like_for_like: Summary, take new: Side, take dropped: Side) -> Bridge {
   before = like_for_like.totals.before - dropped.change
   after = like_for_like.totals.after + new.change
   Bridge { before, after, like_for_like, new, dropped }
+}
+
+// Whether a bridge is a true report of these leaves. proved.stet draws the consequences.
+pub spec fn is_true_bridge(
+  bridge: Bridge,
+  leaves: [Leaf],
+  factors: [Factor],
+  size: Size,
+  max_groups: Size,
+) -> Bool {
+  bridge.before == leaves.sum(leaf => leaf.before)
+    and bridge.after == leaves.sum(leaf => leaf.after)
+    and summary.is_best(bridge.like_for_like, of_kind(leaves, :continuing), factors, size)
+    and is_true_side(bridge.new, leaves, :new, max_groups)
+    and is_true_side(bridge.dropped, leaves, :dropped, max_groups)
 }

@@ -72,3 +72,14 @@ proof fn bare_branches_go(whole: Node, cut: [Node], node: Node, path: [Text], le
     }
   }
 }
+
+pub proof fn kinds_add_up(leaves: [Leaf]) {
+  spec continuing = of_kind(leaves, :continuing)
+
+  claim leaves.sum(leaf => leaf.before)
+    == continuing.sum(leaf => leaf.before)
+      - of_kind(leaves, :dropped).sum(leaf => leaf.after - leaf.before)
+  claim leaves.sum(leaf => leaf.after)
+    == continuing.sum(leaf => leaf.after)
+      + of_kind(leaves, :new).sum(leaf => leaf.after - leaf.before)
+}
