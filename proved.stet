@@ -226,8 +226,6 @@ pub proof fn like_for_like_is_the_summary_of_the_continuing(
       and summarize(continuing, size, factors) returns story {
     report.like_for_like == story
   }
-
-  prove continuing == lines.of_kind(leaves, :continuing)
 }
 
 pub proof fn other_lines_never_alter_like_for_like(
@@ -242,9 +240,6 @@ pub proof fn other_lines_never_alter_like_for_like(
       and bridge(b, size, factors, max_groups) returns second {
     first.like_for_like == second.like_for_like
   }
-
-  prove lines.of_kind(a, :continuing) == continuing_in(a)
-  prove lines.of_kind(b, :continuing) == continuing_in(b)
 
   branches.searches_agree(a, b, size, factors, max_groups)
 }
@@ -269,6 +264,4 @@ pub proof fn one_search_serves_each_bridge(
       and alone.best(size) returns story {
     report.like_for_like == story
   }
-
-  prove lines.of_kind(leaves, :continuing) == continuing_in(leaves)
 }

@@ -98,9 +98,6 @@ proof fn later_groups_follow(
   claim every each in later { is_under(place_of(each), path) }
 
   prove every each in earlier { place_of(each)[path.size] < node.children[i].name }
-  prove every each in later {
-    place_of(each).size > path.size and place_of(each)[path.size] == node.children[i].name
-  }
 }
 
 proof fn met_lines_are_under(node: Node, path: [Text], kind: Kind, leaves: [Leaf]) {
@@ -112,11 +109,6 @@ proof fn met_lines_are_under(node: Node, path: [Text], kind: Kind, leaves: [Leaf
   claim is_tally_of(met.size, met.sum(leaf => leaf.after - leaf.before), under)
 
   hierarchy.each_leaf_is_met_once(node, path, leaves)
-  permutation_filter(
-    leaves_met(leaves, node, path),
-    leaves_under(leaves, path),
-    leaf => kind_of(leaf.before, leaf.after) == kind,
-  )
   prove is_permutation(met, under)
 }
 
@@ -131,13 +123,9 @@ proof fn continuing_is_found(node: Node, path: [Text], kind: Kind, leaves: [Leaf
     })
 
   lines.own_line_is_counted(node, path, leaves, :continuing)
-  own = leaves_at(continuing, path)
-  if not own.is_empty() {
-    prove continuing.has(own[0]) and own[0].path == path
-  } else if continuing.first_where(line => is_under(line.path, path)) is some(line) {
-    prove leaves.has(line) and line.path != path
+  if leaves_at(continuing, path).is_empty()
+      and continuing.first_where(line => is_under(line.path, path)) is some(line) {
     prove node.children.any(child => child.name == line.path[path.size])
-    prove is_under(line.path, path + [line.path[path.size]])
   }
 }
 

@@ -84,7 +84,6 @@ fn subtree(name: Str, leaves: [Leaf], depth: Size, path: ProofOnly<List<Text>>) 
     // Each pass takes all the leaves that have one name, so no name gets two children.
     invariant children.strictly_sorted((a, b) => a.name < b.name)
     invariant every child in children { is_tree_of(child, path + [child.name], leaves) }
-    invariant every child in children { has_leaf_under(leaves, path + [child.name]) }
     invariant every i in 0..start { children.any(child => child.name == leaves[i].path[depth]) }
     invariant if start < leaves.size {
       every child in children { child.name < leaves[start].path[depth] }

@@ -72,13 +72,11 @@ pub proof fn tree_is_unique(a: Node, b: Node, path: [Text], leaves: [Leaf]) {
   require is_tree_of(a, path, leaves) and is_tree_of(b, path, leaves) and a.name == b.name
   claim a == b
 
+  // Each tree has a child for just the names that lead to a leaf.
   names_are_shared(a, b, path, leaves)
   names_are_shared(b, a, path, leaves)
   same_members_sorted(names_in(a), names_in(b), (x, y) => x < y)
-  prove names_in(a) == names_in(b)
-  prove a.children.size == b.children.size
   prove every i, child in a.children { child == b.children[i] } by {
-    prove names_in(a)[i] == names_in(b)[i]
     tree_is_unique(child, b.children[i], path + [child.name], leaves)
   }
 }
@@ -88,10 +86,6 @@ spec fn names_in(node: Node) -> [Text] { node.children.map(child => child.name) 
 proof fn names_are_shared(a: Node, b: Node, path: [Text], leaves: [Leaf]) {
   require is_tree_of(a, path, leaves) and is_tree_of(b, path, leaves)
   claim every name in names_in(a) { names_in(b).has(name) }
-
-  prove every child in a.children { b.children.any(other => other.name == child.name) } by {
-    prove has_leaf_under(leaves, path + [child.name])
-  }
 }
 
 proof fn at_is_under(leaves: [Leaf], path: [Text]) {

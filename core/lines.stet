@@ -27,14 +27,7 @@ pub fn keep_continuing(
 
   if kind_of(node.before, node.after) != :continuing { (node.before, node.after) = (0, 0) }
   proof own_line_is_counted(old node, path, leaves, :continuing)
-  for i, edit child in node.children {
-    invariant node.children.size == (old node).children.size
-    invariant every j, each in node.children { each.name == (old node).children[j].name }
-    invariant every j in i..node.children.size { node.children[j] == (old node).children[j] }
-    invariant every j in 0..i {
-      is_tree_of(node.children[j], path + [node.children[j].name], continuing)
-    }
-
+  for edit child in node.children {
     // allow(deep-input): `build` refuses a path that's too long.
     keep_continuing(edit child, proof_only(path + [child.name]), leaves)
   }

@@ -25,15 +25,6 @@ spec fn is_kept(node: Node) -> Bool { node.before != 0 or not node.children.is_e
 proof fn only_a_bare_branch_goes(node: Node, path: [Text], lines: [Leaf]) {
   require is_tree_of(node, path, lines) and every line in lines { line.before != 0 }
   claim is_kept(node) == has_leaf_under(lines, path)
-
-  own = leaves_at(lines, path)
-  if not node.children.is_empty() {
-    prove has_leaf_under(lines, path + [node.children[0].name])
-  } else if own.is_empty() {
-    prove every line in lines { line.path != path }
-  } else {
-    prove lines.has(own[0]) and own[0].path == path
-  }
 }
 
 // `cut` is the children of `whole`, each with the other lines cut out of it.
@@ -58,17 +49,13 @@ proof fn bare_branches_go(whole: Node, cut: [Node], node: Node, path: [Text], le
   }
 
   prove cut.strictly_sorted((a, b) => a.name < b.name)
-  prove node.children.strictly_sorted((a, b) => a.name < b.name)
   prove every line in continuing {
     if is_under(line.path, path) and line.path.size > path.size {
       node.children.any(child => child.name == line.path[path.size])
     }
   } by {
     if is_under(line.path, path) and line.path.size > path.size {
-      prove leaves.has(line)
       prove cut.any(child => child.name == line.path[path.size])
-      prove is_under(line.path, path + [line.path[path.size]])
-      prove has_leaf_under(continuing, path + [line.path[path.size]])
     }
   }
 }
