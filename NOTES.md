@@ -1,5 +1,8 @@
 # Notes
 
+## Open question
+- Is it all right that a bridge can take more than half as long again as a summary, if its exceptions nest deeply and the summary's don't? That happens when large dropped lines use up the summary's statements. The time goes into today's summary of the continuing lines, and README.md has figures. I took it to be all right, since avoiding it means changing how every summary is read out.
+
 ## Rules that must always hold
 1. A summary never has more statements than I allowed, counting its exceptions, and uses only my candidate factors.
 2. No other summary of that size, with those factors, fits better.
@@ -26,8 +29,7 @@
 - In printed text, including a refusal's, a control character or a direction mark in a name is replaced with U+FFFD.
 - In a printed statement or miss, a name is put in double quotes if it could be misread: if it's empty or "everything" in any case, begins with a quote, begins or ends with a space, or has a slash as a word of its own. A quote inside it is then doubled.
 - A bridge is refused exactly when a summary of all the same leaves is, with the same reason and path. So an idle line can get it refused, though it makes no other difference.
-- In each largest branch with no continuing line, the new lines are one group and the dropped lines are another, even if they cancel to 0. A group is named by the deepest path that's at or above all of its lines.
-- Groups are listed by the magnitude of their change, largest first, and then in order of path. The first 3 on each side are named, unless I give another number. They use up no statements.
+- Lines that cancel to 0 are still a group. Groups whose changes have equal magnitude are listed in order of path.
 - The order of the leaves makes no difference to a bridge.
 - A printed bridge leaves out its "new" or "dropped" row only if there are no such lines, and has no row for the lines in no named group. Names and numbers print as in a summary, and counts have commas. A change has a sign unless it's 0, and a total only if it's negative.
 - A bridge may take up to half as long again as a summary of the same leaves, even with a million of them, or with the longest paths.

@@ -32,6 +32,40 @@ Each leaf follows the nearest statement at or above it, and is taken as unchange
 
 demo/main.stet finds the story in 4,000 product lines, and shows how the error falls with each statement. Run it with `stet run demo/main.stet`.
 
+## Bridges
+
+Prefer a bridge when lines come and go. No factor explains a new line, so a summary can't mention one, and dropped lines use up its statements. A bridge keeps both apart from like-for-like growth, and walks from the total before to the total after. With the `sales` above:
+
+```stet
+changes = [
+  Leaf { path: ["online", "books"], before: 0, after: 500 },
+  Leaf { path: ["online", "music"], before: 0, after: 300 },
+  Leaf { path: ["food", "cake"], before: 0, after: 100 },
+  Leaf { path: ["drinks", "cola"], before: 300, after: 0 },
+]
+
+Console.print("{branches.bridge(sales[..] + changes, 3)}")
+```
+```text
+before 2,600
+like for like -142: explained -140, unexplained -2, error 8
+  everything up 10% (+160)
+    except drinks down 50% (-300)
+      except drinks / tea unchanged (0)
+new +900 in 3 lines
+  including online +800 in 2 lines
+  including food / cake +100 in 1 line
+dropped -300 in 1 line
+  including drinks / cola -300 in 1 line
+after 3,058, change +458
+```
+
+Each leaf is a line. It's **continuing** if neither figure is 0, **new** if only its figure before is 0, and **dropped** if only its figure after is 0. One that's 0 both times is **idle**, and is checked with the rest but not counted. The like-for-like part is the summary of the continuing lines alone.
+
+In each largest branch that has no continuing line, the new lines are one **group** and the dropped lines are another. A group is named by the deepest path that's at or above all of its lines. The three largest on each side are named, whether they're up or down, and they use up no statements. For another number, write `bridge(sales, 3, max_groups: 10)`.
+
+**A line that was renamed or moved shows as one dropped and one new,** and its growth is left out of like for like. To avoid that, pass it as one leaf that has both figures.
+
 ## Calls
 
 | Call | What it does |
@@ -40,6 +74,9 @@ demo/main.stet finds the story in 4,000 product lines, and shows how the error f
 | `Summaries.new(leaves, max_statements, factors)` | Searches once for every size up to that one. |
 | `summaries.best(size)` | Returns the best `Summary` with at most `size` statements. It panics if `size` is above `summaries.max_statements()`. |
 | `summary.factor_for(path)` | Returns the factor that a path follows. |
+| `bridge(leaves, max_statements, factors, max_groups)` | Returns a `Bridge`. `factors` and `max_groups` may be left out. |
+| `Bridges.new(leaves, max_statements, factors, max_groups)` | Searches once for every number of statements up to that one. |
+| `bridges.best(size)` | Returns the `Bridge` with at most `size` statements. It panics if `size` is above `bridges.max_statements()`. |
 
 | Type | What it holds |
 |-|-|
@@ -47,16 +84,22 @@ demo/main.stet finds the story in 4,000 product lines, and shows how the error f
 | `Statement` | A `path`, a `factor`, the `totals` of the leaves that follow it, and its `exceptions`. |
 | `Totals` | `before`, `after`, `change()`, `explained`, `unexplained` and `error`. |
 | `Miss` | A leaf's `path`, and how much of its change is `unexplained`. |
+| `Bridge` | The totals `before` and `after`, their `change()`, the `like_for_like` summary, and a `Side` each for `new` and `dropped`. |
+| `Side` | The `count` and `change` of its lines, the named `groups`, largest first, and a `Tally` of the `rest`. |
+| `Group` | A `path`, and the `count` and `change` of its lines. |
+| `Tally` | A `count` of lines, and their `change`. |
 
-Figures are whole numbers in any one unit, such as cents, and may be negative. A `Factor` has four decimal places, and so does an `Amount` such as `explained`, so nothing is ever rounded. No factor explains a figure that started at 0, so its change is a miss.
+Figures are whole numbers in any one unit, such as cents, and may be negative. A `Factor` has four decimal places, and so does an `Amount` such as `explained`, so nothing is ever rounded. A bridge's own totals and changes are whole numbers. No factor explains a figure that started at 0, so its change is a miss.
 
 There are 86 `default_factors`, in rising order: 0 to 0.7 in steps of 0.05, 0.75 to 1.25 in steps of 0.01, 1.3 to 2 in steps of 0.05, and then 2.5, 3, 4, 5 and 10. Of two that fit equally well, the smaller wins. A change of half a percent or less needs factors of your own. To pass them, write `summarize(sales, 3, [0.995, 1, 1.005])`, and only those are used. Include 1 if an exception may say "unchanged".
 
-A search fails with `InvalidLeaves` if two leaves have the same path, a leaf has others below it, a path has over 1,000 names, or the magnitudes of all the figures add up to over 400 trillion.
+A search fails with `InvalidLeaves` if two leaves have the same path, a leaf has others below it, a path has over 1,000 names, or the magnitudes of all the figures add up to over 400 trillion. For a bridge, that covers lines of every kind.
 
 Time grows with nodes × factors × statements. With the default factors and five statements, 4,000 leaves take about 20 ms, and a million take about 5 s and 510 MB. Allowing 4,000 statements about 4,000 leaves takes up to about 4 s and 130 MB. Each call of `best` adds about a tenth of the search's time, and more if exceptions nest deeply: 1,000 of them, each inside the last, take about 8 s.
 
 Memory also grows with a branch's children × statements, so set `max_statements` no higher than you need. Allowing 20,000 statements about 20,000 leaves in one branch takes about 95 s and 3 GB.
+
+A bridge takes about as long as a summary of the same leaves, even with a million of them or the longest paths. With just one factor it takes up to about 1.3 times as long, or about 1.5 if it also names thousands of groups with the longest paths. It can take longer if its exceptions nest deeply and the summary's don't, since those are slower to read out. With the default factors, 50 nested statements took 1.4 times as long, and 1,000 took 4 times. With four factors, 10 took 1.6 times, and 1,000 took 32 times.
 
 ## What's proved
 
@@ -77,15 +120,25 @@ Two more are proved for `summarize` when it's given no factors:
 - If every figure changed by the same whole percent, from down 25% to up 25%, and you allow any statements, the summary has no error and at most one statement.
 - The error is never more than with just these 46 factors: 0 to 2 in steps of 0.05, and 2.5, 3, 4, 5 and 10.
 
-The proofs assume the claims of Stet's standard library, such as that a sort sorts. They stop at the values in a `Summary`, and say nothing about a call that panics.
+These are proved for `bridge` and for each size of `Bridges`:
+
+- `before` and `after` are the totals of all your leaves. The total before, plus the explained and unexplained like-for-like change, plus the new and the dropped, is exactly the total after.
+- Every new or dropped line is counted once on its side. A named group has just that side's lines at or below its path, no two on a side overlap, and `rest` has the others. No group's path has a continuing line at or below it.
+- No group is empty, and a side names no more than you allowed. If it names fewer, no line is left among the rest.
+- The like-for-like part equals the summary of the continuing lines alone, ties included. So adding, removing or changing a new, dropped or idle line never alters it.
+- A bridge fails exactly when a summary of all the same leaves does.
+
+The proofs assume the claims of Stet's standard library, such as that a sort sorts. They stop at the values in a `Summary` or a `Bridge`, and say nothing about a call that panics.
 
 ## What's only tested
 
 - That valid input never panics. Arithmetic, indexes and the size that's passed to `best` are checked as the code runs. Tests try figures that reach the limit, the most extreme factors, the longest paths and 1,000 nested statements.
 - The printed text, including that no control character in a name gets through, and that a name such as "everything" or "beer / wine" can't pass for another place.
-- Which reason and path a refusal gives.
+- Which reason and path a refusal gives, and that a bridge's are the same as its summary's.
 - How ties are broken, among summaries and among misses, and that the order of the leaves doesn't affect that.
-- The exact list of `default_factors`, its order, and that `Summaries.new` uses it too.
+- The exact list of `default_factors`, its order, and that `Summaries.new` and bridges use it too.
 - That `best` is quicker than a search of 46 factors for five statements, however long the paths are.
+- That a group takes in all of a largest branch with no continuing line, and has the deepest path that it can. Also which groups are named, their order, and that the order of the leaves and any idle lines don't affect them. These are compared with a slow, plain model.
+- That a bridge takes at most half as long again as a summary, with one factor and one statement, for a million lines and for the longest paths.
 
 The figures for time and memory were measured by hand.
