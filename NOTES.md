@@ -1,21 +1,23 @@
 # Notes
 
 ## Open question
-- Is it all right that a bridge can take more than half as long again as a summary, if its exceptions nest deeply and the summary's don't? That happens when large dropped lines use up the summary's statements. The time goes into today's summary of the continuing lines, and README.md has figures. I took it to be all right, since avoiding it means changing how every summary is read out.
+- Is it right that a report in a unit still has to add up, as rules 4 and 10 say? The nearest numbers sometimes don't: +160.5 explained and +0.5 unexplained would print as +161 and +1, for a change of +161. I kept the rules, so on just those reports some amount is rounded the other way. No rule says that statements add up to what's explained, or groups to their side, so those rows aren't moved to make them. Should they be?
 
 ## Rules that must always hold
 1. A summary never has more statements than I allowed, counting its exceptions, and uses only my candidate factors.
 2. No other summary of that size, with those factors, fits better.
 3. Allowing more statements never increases the error.
-4. The explained and the unexplained change add up exactly to the real change.
+4. The explained and the unexplained change add up exactly to the real change. Printed in a unit, they add up to the printed change.
 5. Each leaf is counted once, and follows the nearest statement at or above it.
 6. No statement is padding: a shorter summary would fit worse.
 7. With the default factors, if every figure changed by the same whole percent, from down 25% to up 25%, one statement is enough to leave no error.
 8. No summary with the default factors has more error than it would with just these 46 of them: 0 to 2 in steps of 0.05, and 2.5, 3, 4, 5 and 10.
 9. Factors that I pass are the only ones used.
-10. In a bridge, the total before, plus the explained and unexplained like-for-like change, plus the new and the dropped, is exactly the total after.
+10. In a bridge, the total before, plus the explained and unexplained like-for-like change, plus the new and the dropped, is exactly the total after. That goes for the numbers that are printed in a unit too.
 11. Every new or dropped line is counted once on its side, in one named group or among the rest, and no group's path has a continuing line at or below it.
 12. A bridge's like-for-like part is exactly the summary of the continuing lines alone. Adding, removing or changing a new, dropped or idle line never alters it.
+13. Every printed amount is less than one unit from the exact amount.
+14. A unit affects only that text. The values that I can read stay exact, and so does a report that's printed without a unit.
 
 ## Other rules that a user would notice
 - The error is the sum of the leaves' absolute misses.
@@ -32,4 +34,9 @@
 - Lines that cancel to 0 are still a group. Groups whose changes have equal magnitude are listed in order of path.
 - The order of the leaves makes no difference to a bridge.
 - A printed bridge leaves out its "new" or "dropped" row only if there are no such lines, and has no row for the lines in no named group. Names and numbers print as in a summary, and counts have commas. A change has a sign unless it's 0, and a total only if it's negative.
-- A bridge may take up to half as long again as a summary of the same leaves, even with a million of them, or with the longest paths.
+- A bridge may take up to half as long again as a summary of the same leaves, even with a million of them, or with the longest paths. It may take longer where its exceptions nest deeply and the summary's don't.
+- A unit is any whole number from 1 up, and one below 1 stops the program. Only the text of a whole summary or bridge takes one, and that text doesn't name it.
+- In a unit, each amount is the nearest whole number, with a half going away from zero, unless the report then wouldn't add up. A bridge's printed change also has to be its printed total after less its total before.
+- If it wouldn't add up, as few of the totals and changes as possible are rounded the other way. Among those ways, the one that's closest to the exact amounts wins. In a tie, the unexplained change is the first to move, and then the explained, the dropped, the new and the total before.
+- A statement or a group whose amount is exactly the explained change, or its side's change, prints as that does. The error never prints as less than the magnitude of the unexplained change.
+- In a unit, commas and signs go by the number that's printed, and a row whose amount prints as 0 stays.
