@@ -15,7 +15,7 @@
 9. Factors that I pass are the only ones used.
 10. In a bridge, the total before, plus the explained and unexplained like-for-like change, plus the new and the dropped, is exactly the total after. That goes for the numbers that are printed in a unit too.
 11. Every new or dropped line is counted once on its side, in one named group or among the rest, and no group's path has a continuing line at or below it.
-12. A bridge's like-for-like part is exactly the summary of the continuing lines alone. Adding, removing or changing a new, dropped or idle line never alters it.
+12. A bridge's like-for-like part is exactly the summary of the continuing lines alone. Adding, removing or changing a new, dropped or idle line never alters it, or how it prints in a unit.
 13. Every printed amount is less than one unit from the exact amount.
 14. A unit affects only that text. The values that I can read stay exact, and so does a report that's printed without a unit.
 
@@ -37,6 +37,7 @@
 - A bridge may take up to half as long again as a summary of the same leaves, even with a million of them, or with the longest paths. It may take longer where its exceptions nest deeply and the summary's don't.
 - A unit is any whole number from 1 up, and one below 1 stops the program. Only the text of a whole summary or bridge takes one, and that text doesn't name it.
 - In a unit, each amount is the nearest whole number, with a half going away from zero, unless the report then wouldn't add up. A bridge's printed change also has to be its printed total after less its total before.
-- If it wouldn't add up, as few of the totals and changes as possible are rounded the other way. Among those ways, the one that's closest to the exact amounts wins. In a tie, the unexplained change is the first to move, and then the explained, the dropped, the new and the total before.
+- If a summary wouldn't add up, its change stays the nearest. Whichever of the explained and the unexplained is closer to a half is rounded the other way, and in a tie that's the unexplained.
+- If the rest of a bridge then wouldn't add up, as few of its other totals and changes as possible are rounded the other way, and among those ways the closest to the exact amounts wins. In a tie, the total before is the last to move, and the new is the last but one.
 - A statement or a group whose amount is exactly the explained change, or its side's change, prints as that does. The error never prints as less than the magnitude of the unexplained change.
 - In a unit, commas and signs go by the number that's printed, and a row whose amount prints as 0 stays.
