@@ -3,6 +3,7 @@ import ./groups { Side, is_true_side }
 import ./hierarchy { Leaf }
 import ./lines { of_kind }
 import ./plan { Factor }
+import ./rounding { Heading }
 import ./summary { Summary }
 import ./totals { Amount }
 import ./wording
@@ -26,9 +27,11 @@ pub Bridge is Equal
 // A row for each step of the walk, with its statements or its named groups below it.
 pub Bridge is Shown {
   fn text(self) -> Text {
+    totals = @like_for_like.totals
+    explained = Heading { exact: totals.explained, printed: totals.explained, unit: none }
     var out = "before {@before.with_commas()}\n"
-    out.add("like for like {wording.balance(@like_for_like.totals)}\n")
-    summary.add_lines(edit out, @like_for_like.statements, "  ")
+    out.add("like for like {wording.balance(rounding.balance(totals, none))}\n")
+    summary.add_lines(edit out, @like_for_like.statements, explained, "  ")
     add_side(edit out, "new", @new)
     add_side(edit out, "dropped", @dropped)
     out + "after {@after.with_commas()}, change {wording.signed(Amount(@change()))}"

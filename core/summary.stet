@@ -6,6 +6,7 @@ import ./meaning {
   Gap, Pick, factor_of, followers, gaps_of, miss_of, nearest, pick_at, total_error,
 }
 import ./plan { Factor, Plan, agrees, picks_of, size_of, unchanged }
+import ./rounding { Heading, Unit }
 import ./totals { Amount, Totals }
 import ./wording
 
@@ -59,22 +60,39 @@ pub Miss is Shown {
   fn text(self) -> Text { "{wording.place(@path)} {wording.signed(@unexplained)}" }
 }
 
-// A line for each statement with the change that it explains, and then one for the totals.
 pub Summary is Shown {
-  fn text(self) -> Text {
-    var out = ""
-    add_lines(edit out, @statements, "")
-    out + "change {wording.balance(@totals)}"
-  }
+  fn text(self) -> Text { text_of(self, none) }
+}
+
+// Returns the text with each amount as a whole number of `unit`, such as 1,000 for thousands.
+pub fn Summary.text_in_units(self, unit: Int) -> Text {
+  require unit >= 1
+
+  text_of(self, unit)
+}
+
+// A line for each statement with the change that it explains, and then one for the totals.
+fn text_of(summary: Summary, unit: Unit?) -> Text {
+  balance = rounding.balance(summary.totals, unit)
+  explained = Heading { exact: summary.totals.explained, printed: balance.explained, unit }
+  var out = ""
+  add_lines(edit out, summary.statements, explained, "")
+  out + "change {wording.balance(balance)}"
 }
 
 // Adds a line for each statement and its exceptions. Each line begins with `margin`.
-pub fn add_lines(edit out: Text, statements: [Statement], margin: Str, depth: Size = 0) {
+pub fn add_lines(
+  edit out: Text,
+  statements: [Statement],
+  explained: Heading,
+  margin: Str,
+  depth: Size = 0,
+) {
   for statement in statements {
     out.add(margin)
     if depth > 0 { out.add("{"  ".repeat(depth)}except ") }
-    out.add("{statement} ({wording.signed(statement.totals.explained)})\n")
-    add_lines(edit out, statement.exceptions, margin, depth + 1)
+    out.add("{statement} ({wording.signed(explained.row(statement.totals.explained))})\n")
+    add_lines(edit out, statement.exceptions, explained, margin, depth + 1)
   }
 }
 

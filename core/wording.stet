@@ -2,7 +2,8 @@
 import printf
 import unicode
 import ./plan { Factor, unchanged }
-import ./totals { Amount, Totals }
+import ./rounding { Balance }
+import ./totals { Amount }
 
 type Percent = Decimal(2)
 
@@ -44,7 +45,7 @@ pub fn change_in_lines(change: Int, count: Int) -> Text {
   "{signed(Amount(change))} in {count.with_noun("line")}"
 }
 
-pub fn balance(totals: Totals) -> Text {
+pub fn balance(totals: Balance) -> Text {
   "{signed(totals.change())}: explained {signed(totals.explained)}, "
     + "unexplained {signed(totals.unexplained)}, error {readable(totals.error.text())}"
 }
