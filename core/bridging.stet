@@ -3,7 +3,7 @@ import ./groups { Side, is_true_side }
 import ./hierarchy { Leaf }
 import ./lines { of_kind }
 import ./plan { Factor }
-import ./rounding { Heading }
+import ./rounding { Heading, Unit, Walk }
 import ./summary { Summary }
 import ./totals { Amount }
 import ./wording
@@ -24,24 +24,49 @@ pub type Bridge {
 
 pub Bridge is Equal
 
-// A row for each step of the walk, with its statements or its named groups below it.
 pub Bridge is Shown {
-  fn text(self) -> Text {
-    totals = @like_for_like.totals
-    explained = Heading { exact: totals.explained, printed: totals.explained, unit: none }
-    var out = "before {@before.with_commas()}\n"
-    out.add("like for like {wording.balance(rounding.balance(totals, none))}\n")
-    summary.add_lines(edit out, @like_for_like.statements, explained, "  ")
-    add_side(edit out, "new", @new)
-    add_side(edit out, "dropped", @dropped)
-    out + "after {@after.with_commas()}, change {wording.signed(Amount(@change()))}"
+  fn text(self) -> Text { text_of(self, none) }
+}
+
+// Returns the text with each amount as a whole number of `unit`, such as 1,000 for thousands.
+pub fn Bridge.text_in_units(self, unit: Int) -> Text {
+  require unit >= 1
+
+  text_of(self, unit)
+}
+
+// A row for each step of the walk, with its statements or its named groups below it.
+fn text_of(bridge: Bridge, unit: Unit?) -> Text {
+  totals = bridge.like_for_like.totals
+  balance = rounding.balance(totals, unit)
+  explained = Heading { exact: totals.explained, printed: balance.explained, unit }
+  walk = rounding.walk(walk_of(bridge), unit)
+
+  var out = "before {wording.total(walk.before)}\n"
+  out.add("like for like {wording.balance(balance)}\n")
+  summary.add_lines(edit out, bridge.like_for_like.statements, explained, "  ")
+  add_side(edit out, "new", bridge.new, walk.new, unit)
+  add_side(edit out, "dropped", bridge.dropped, walk.dropped, unit)
+  out + "after {wording.total(walk.after())}, change {wording.signed(walk.change())}"
+}
+
+pub fn walk_of(bridge: Bridge) -> Walk {
+  Walk {
+    before: Amount(bridge.before),
+    like_for_like: bridge.like_for_like.totals.change(),
+    new: Amount(bridge.new.change),
+    dropped: Amount(bridge.dropped.change),
   }
 }
 
-fn add_side(edit out: Text, label: Str, side: Side) {
+fn add_side(edit out: Text, label: Str, side: Side, printed: Amount, unit: Unit?) {
   if side.count == 0 { return }
-  out.add("{label} {wording.change_in_lines(side.change, side.count)}\n")
-  for group in side.groups { out.add("  including {group}\n") }
+  heading = Heading { exact: Amount(side.change), printed, unit }
+  out.add("{label} {wording.change_in_lines(printed, side.count)}\n")
+  for group in side.groups {
+    change = heading.row(Amount(group.change))
+    out.add("  including {wording.group(group.path, change, group.count)}\n")
+  }
 }
 
 // The whole change, which is exactly the like-for-like change plus the new and the dropped.

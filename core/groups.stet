@@ -4,6 +4,7 @@ import ./hierarchy {
   leaves_up_to,
 }
 import ./lines { Kind, kind_of, of_kind }
+import ./totals { Amount }
 import ./wording
 
 part groups_proofs
@@ -29,9 +30,7 @@ pub Side is Equal
 
 // Such as "online +800 in 2 lines".
 pub Group is Shown {
-  fn text(self) -> Text {
-    "{wording.place(@path)} {wording.change_in_lines(@change, @count)}"
-  }
+  fn text(self) -> Text { wording.group(@path, Amount(@change), @count) }
 }
 
 // Returns the lines of one kind, with up to `max_groups` of their groups named.

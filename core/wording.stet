@@ -36,18 +36,22 @@ pub fn growth(factor: Factor) -> Text {
   "{direction} {readable(percent.text())}%"
 }
 
-pub fn signed(amount: Amount) -> Text {
-  "{if amount > 0 { "+" } else { "" }}{readable(amount.text())}"
-}
+pub fn total(amount: Amount) -> Text { readable(amount.text()) }
+
+pub fn signed(amount: Amount) -> Text { "{if amount > 0 { "+" } else { "" }}{total(amount)}" }
 
 // Such as "+900 in 3 lines".
-pub fn change_in_lines(change: Int, count: Int) -> Text {
-  "{signed(Amount(change))} in {count.with_noun("line")}"
+pub fn change_in_lines(change: Amount, count: Int) -> Text {
+  "{signed(change)} in {count.with_noun("line")}"
+}
+
+pub fn group(path: [Text], change: Amount, count: Int) -> Text {
+  "{place(path)} {change_in_lines(change, count)}"
 }
 
 pub fn balance(totals: Balance) -> Text {
   "{signed(totals.change())}: explained {signed(totals.explained)}, "
-    + "unexplained {signed(totals.unexplained)}, error {readable(totals.error.text())}"
+    + "unexplained {signed(totals.unexplained)}, error {total(totals.error)}"
 }
 
 fn readable(number: Str) -> Text { number.without_trailing_zeros().with_commas() }

@@ -1,5 +1,5 @@
 // The text of a report in whole units, such as thousands.
-import branches { Leaf, summarize }
+import branches { Leaf, bridge, summarize }
 import sim
 import tasks
 
@@ -91,6 +91,132 @@ test "a unit below 1 stops a summary" {
   unit = each(0, -1_000, Int.min_value())
   story = summarize(each(shop, []), 3)
   expect tasks.isolated(() => story.text_in_units(unit)) fails tasks.StopReport {
+    reason: :panic,
+    ..,
+  }
+}
+
+test "a bridge prints in thousands, and its values stay exact" {
+  leaves = [
+    leaf("food bread", 1_000_400, 1_103_100),
+    leaf("drinks coffee", 400_200, 200_100),
+    leaf("drinks juice", 199_800, 94_700),
+    leaf("drinks tea", 100_000, 100_000),
+    leaf("soap", 600_000, 660_440),
+    leaf("online books", 0, 1_500_200),
+    leaf("online music", 0, 299_900),
+    leaf("food cake", 0, 99_700),
+    leaf("drinks cola", 299_900, 0),
+  ]
+
+  report = bridge(leaves, 3)
+  expect report.text_in_units(1_000) == """
+    before 2,600
+    like for like -142: explained -140, unexplained -2, error 8
+      everything up 10% (+160)
+        except drinks down 50% (-300)
+          except drinks / tea unchanged (0)
+    new +1,900 in 3 lines
+      including online +1,800 in 2 lines
+      including food / cake +100 in 1 line
+    dropped -300 in 1 line
+      including drinks / cola -300 in 1 line
+    after 4,058, change +1,458
+    """
+  expect report.after == 4_058_140 and report == bridge(leaves, 3)
+  expect "{report.new.groups[0]}" == "online +1,800,100 in 2 lines"
+}
+
+test "a bridge keeps the rows whose amounts print as 0" {
+  expect bridge([leaf("soap", 10_000, 9_900), leaf("cake", 0, 40)], 1).text_in_units(1_000) == """
+    before 10
+    like for like 0: explained 0, unexplained 0, error 0
+      soap down 1% (0)
+    new 0 in 1 line
+      including cake 0 in 1 line
+    after 10, change 0
+    """
+}
+
+test "a bridge that has only whole amounts is the same in a unit of 1" {
+  changes = [
+    leaf("online books", 0, 500),
+    leaf("online music", 0, 300),
+    leaf("food cake", 0, 100),
+    leaf("drinks cola", 300, 0),
+  ]
+
+  report = bridge(shop + changes, 3)
+  expect report.text_in_units(1) == "{report}"
+}
+
+test "a count of lines isn't an amount, and a total has a sign only if it prints as negative" {
+  fees = List.filled_by(1_200, i => leaf("fees {i}", 0, -2))
+  expect bridge(fees + [leaf("returns", -40, -40)], 1).text_in_units(1_000) == """
+    before 0
+    like for like 0: explained 0, unexplained 0, error 0
+    new -2 in 1,200 lines
+      including fees -2 in 1,200 lines
+    after -2, change -2
+    """
+}
+
+test "a bridge that wouldn't add up moves the amount that's closest to a half" {
+  expect bridge([leaf("soap", 10_300, 10_300), leaf("cake", 0, 250)], 1).text_in_units(1_000) == """
+    before 10
+    like for like 0: explained 0, unexplained 0, error 0
+    new 0 in 1 line
+      including cake 0 in 1 line
+    after 10, change 0
+    """
+  expect bridge([leaf("soap", 10_450, 10_450), leaf("cake", 0, 250)], 1).text_in_units(1_000) == """
+    before 11
+    like for like 0: explained 0, unexplained 0, error 0
+    new 0 in 1 line
+      including cake 0 in 1 line
+    after 11, change 0
+    """
+}
+
+test "a change that's a whole number of units stays exact, even between two halves" {
+  expect bridge([leaf("tea", -500, 500)], 0).text_in_units(1_000) == """
+    before -1
+    like for like +1: explained 0, unexplained +1, error 1
+    after 0, change +1
+    """
+}
+
+test "new lines don't alter how like for like prints, even if it's the closest to a half" {
+  // Like for like is +490. The new line is +300, and so its group moves with it.
+  tea = leaf("tea", 49_000, 49_490)
+  expect bridge([tea, leaf("cake", 0, 300)], 1).text_in_units(1_000) == """
+    before 49
+    like for like 0: explained 0, unexplained 0, error 0
+      tea up 1% (0)
+    new +1 in 1 line
+      including cake +1 in 1 line
+    after 50, change +1
+    """
+}
+
+test "in a tie, the dropped lines move before the new ones" {
+  leaves = [leaf("soap", 1_500, 1_500), leaf("cake", 0, 500), leaf("refunds", -500, 0)]
+  expect bridge(leaves, 1).text_in_units(1_000) == """
+    before 1
+    like for like 0: explained 0, unexplained 0, error 0
+    new +1 in 1 line
+      including cake +1 in 1 line
+    dropped 0 in 1 line
+      including refunds 0 in 1 line
+    after 2, change +1
+    """
+}
+
+test "a unit below 1 stops a bridge" {
+  sim.allow_panics(1)
+  unit = each(0, -1_000, Int.min_value())
+  report = bridge(each(shop, []), 3)
+  expect tasks.isolated(() => report.text_in_units(unit)) fails tasks.StopReport {
     reason: :panic,
     ..,
   }
