@@ -9,6 +9,10 @@ fn check(name: Str, leaves: [Leaf], max_statements: Size, planted: Int) -> Summa
   }
 
   if "{summary}".lines().size != planted + 1 { panic("{name}: a statement wasn't printed") }
+  if summary.text_in_units(1_000).lines().size != planted + 1 {
+    panic("{name}: a statement wasn't printed in thousands")
+  }
+
   for each in leaves {
     if summary.factor_for(each.path).units != each.after * 100 {
       panic("{name}: {each.path} follows the wrong statement")

@@ -1,0 +1,175 @@
+// Reads the numbers back out of a report in a unit, and compares them with the exact report's.
+import branches { Amount, Factor, Leaf, bridge, summarize }
+import random
+
+// One amount, as the two texts give it. `label` is the word before it, and `exact` is in
+// ten-thousandths.
+data Reading { label: Text, exact: Int, printed: Int }
+
+fn bare(word: Str) -> Text { word.trim_chars(ascii_set("(),:")) }
+
+fn amount_in(word: Str) -> Amount? { Amount.read(bare(word).trim_prefix("+").replace(",", "")) }
+
+// Also checks each number's sign and commas, and that the rest of the text is the same.
+fn readings_of(exact_text: Str, text: Str) -> List<Reading> {
+  exact_words = exact_text.replace("\n", " \n ").split(' ').list()
+  words = text.replace("\n", " \n ").split(' ').list()
+  expect words.size == exact_words.size
+
+  var readings = List<Reading>()
+  for i, word in exact_words {
+    if i > 0 and exact_words[i - 1] != "in" and amount_in(word) is some(exact) {
+      label = exact_words[i - 1]
+      printed = (amount_in(words[i]) else panic("{words[i]} isn't a number")).to_int(:down)
+      sign = if printed > 0 and label is not "before" | "after" | "error" { "+" } else { "" }
+      expect words[i] == word.replace(bare(word), "{sign}{printed.with_commas()}")
+      readings.push(Reading { label, exact: exact.units, printed })
+    } else {
+      expect words[i] == word
+    }
+  }
+
+  readings
+}
+
+// A bridge has no row for a side without lines.
+fn labeled(readings: [Reading], label: Str) -> Reading {
+  readings.first_where(each => each.label == label) else Reading { label, exact: 0, printed: 0 }
+}
+
+fn gap(number: Int, exact: Int, unit: Int) -> i128 { (i128(number) * unit * 10_000 - exact).abs() }
+
+// The one or two numbers that are less than a unit from an amount.
+fn allowed(exact: Int, unit: Int) -> List<Int> {
+  whole = exact / 10_000 / unit
+  [whole - 1, whole, whole + 1].filter(number => gap(number, exact, unit) < i128(unit) * 10_000)
+}
+
+fn nearest(exact: Int, unit: Int) -> Int {
+  allowed(exact, unit).min_by(number => (gap(number, exact, unit), -number.abs()))
+    else panic("no number is close")
+}
+
+// Tries every way to round these amounts, and checks that none that adds up beats the printed one.
+fn expect_best(readings: [Reading], unit: Int, adds_up: fn([Int]) -> Bool) {
+  var ways: List<List<Int>> = [[]]
+  for reading in readings {
+    ways = ways.flat_map(way => allowed(reading.exact, unit).map(number => way + [number]))
+  }
+
+  printed = readings.map(each => each.printed)
+  expect ways.has(printed) and adds_up(printed)
+  for way in ways {
+    if adds_up(way) {
+      expect cost(printed, readings, unit) <= cost(way, readings, unit)
+    }
+  }
+}
+
+fn cost(way: [Int], readings: [Reading], unit: Int) -> (Int, i128) {
+  var moved = 0, distance: i128 = 0
+  for i, reading in readings {
+    moved += Int(way[i] != nearest(reading.exact, unit))
+    distance += gap(way[i], reading.exact, unit)
+  }
+
+  (moved, distance)
+}
+
+fn expect_rows(rows: [Reading], heading: Reading, unit: Int) {
+  for row in rows {
+    expect allowed(row.exact, unit).has(row.printed)
+    expect row.printed
+      == if row.exact == heading.exact { heading.printed } else { nearest(row.exact, unit) }
+  }
+}
+
+fn expect_summary(leaves: [Leaf], size: Size, factors: [Factor], unit: Int) {
+  story = summarize(leaves, size, factors)
+  readings = readings_of("{story}", story.text_in_units(unit))
+  [change, explained, unexplained, error] = readings[story.size..] else panic("no totals")
+  expect change.printed == nearest(change.exact, unit)
+  expect_best([explained, unexplained], unit, way => way.sum() == change.printed)
+  expect_rows(readings[..story.size], explained, unit)
+  expect allowed(error.exact, unit).has(error.printed)
+  expect error.printed == max(nearest(error.exact, unit), unexplained.printed.abs())
+}
+
+fn expect_bridge(leaves: [Leaf], size: Size, factors: [Factor], unit: Int) {
+  report = bridge(leaves, size, factors)
+  text = report.text_in_units(unit)
+  readings = readings_of("{report}", text)
+  like_for_like = labeled(readings, "explained").printed + labeled(readings, "unexplained").printed
+  steps = ["before", "new", "dropped", "change", "after"].map(label => labeled(readings, label))
+  expect_best(steps, unit, way => {
+    [before, new, dropped, change, after] = way else panic("a step is missing")
+    before + like_for_like + new + dropped == after and after - before == change
+  })
+
+  for (label, side) in [("new", report.new), ("dropped", report.dropped)] {
+    at = readings.find_where(each => each.label == label) else continue
+    expect_rows(readings[at + 1..at + 1 + side.groups.size], readings[at], unit)
+  }
+
+  // The like-for-like rows are the summary's own, with its last row first.
+  continuing = leaves.filter(leaf => leaf.before != 0 and leaf.after != 0)
+  alone = summarize(continuing, size, factors).text_in_units(unit)
+  rows = alone.lines()
+  expect text.lines()[1] == rows[rows.size - 1].replace("change", "like for like")
+  for i, row in rows[..rows.size - 1] { expect text.lines()[2 + i] == "  {row}" }
+  expect_summary(continuing, size, factors, unit)
+}
+
+const some_factors: List<Factor> = [-1, 0, 0.5, 1, 1.1, 1.25, 1.3333, 2]
+
+// No name can be taken for a number or a label.
+fn path_for(i: Int) -> List<Text> { ["aisle{i % 3}", "item{i}"] }
+
+test "reports in a unit match the model" (seed: u64) {
+  var rng = random.new(seed)
+  limit = each(6, 3_000)
+  leaves = List.filled_by(rng.below(9), i => {
+    before = if rng.below(4) == 0 { 0 } else { rng.below(3 * limit) - limit }
+    after = if rng.below(4) == 0 { 0 } else { rng.below(3 * limit) - limit }
+    Leaf { path: path_for(i), before, after }
+  })
+
+  size = rng.below(5)
+  for unit in [1, 2, 3, 4, 10, 1 + rng.below(2_000)] {
+    expect_summary(leaves, size, some_factors, unit)
+    expect_bridge(leaves, size, some_factors, unit)
+  }
+}
+
+// In quarters, that's every way for a step to be whole, a half, or on either side of a half.
+test "every small walk matches the model" {
+  before = each(-4..4)
+  change = each(-3..=3)
+  for new in -3..=3 {
+    for dropped in -3..=3 {
+      leaves = [
+        Leaf { path: ["tea"], before, after: before + change },
+        Leaf { path: ["cake"], before: 0, after: new },
+        Leaf { path: ["cola"], before: dropped, after: 0 },
+      ]
+
+      expect_bridge(leaves, 1, some_factors, 4)
+    }
+  }
+}
+
+type Shares = List<(i8, i8)> where 1 <= it.size <= 6
+
+test "figures that reach the limit together print in any unit" (shares: Shares, any_unit: u32) {
+  max_total = 400_000_000_000_000
+  whole = shares.sum(((before, after)) => Int(before).abs() + Int(after).abs())
+  scale = max_total / max(whole, 1)
+  leaves = List.filled_by(shares.size, i => {
+    Leaf { path: path_for(i), before: scale * shares[i].0, after: scale * shares[i].1 }
+  })
+
+  for unit in [1, Int(any_unit) + 1, max_total / 3, max_total * 2, Int.max_value()] {
+    expect_summary(leaves, 3, some_factors + [-100, 100], unit)
+    expect_bridge(leaves, 3, some_factors + [-100, 100], unit)
+  }
+}
