@@ -1,13 +1,15 @@
 // The package's promises, stated about the calls that a user makes. This file is only here for its
 // proofs, and users can't import it.
 import ./branches {
-  Bridges, Factor, Leaf, Side, Statement, Summaries, Summary, bridge, default_factors, summarize,
+  Amount, Bridge, Bridges, Factor, Leaf, Side, Statement, Summaries, Summary, bridge,
+  default_factors, summarize,
 }
 import ./core/bridging
 import ./core/groups { is_tally_of, unnamed }
 import ./core/hierarchy { has_leaf_under, is_under, leaves_under }
 import ./core/lines
 import ./core/meaning { Pick, Rival, factor_of, followers, gaps_of, total_error }
+import ./core/rounding { Heading, Unit, is_nearest, is_within_one }
 import ./core/summary {
   are_side_by_side, are_below, are_totals_of, counts_its_followers, gaps_in, picks_in,
 }
@@ -263,5 +265,56 @@ pub proof fn one_search_serves_each_bridge(
       and Summaries.new(continuing_in(leaves), limit, factors) returns alone
       and alone.best(size) returns story {
     report.like_for_like == story
+  }
+}
+
+// The rest are about the numbers that `text_in_units` works out, before they're put into words.
+// `row` is any statement's amount.
+pub proof fn a_summary_in_units_is_close_and_adds_up(story: Summary, row: Amount, unit: Unit) {
+  spec exact = story.totals
+  claim if rounding.balance(exact, unit) returns printed
+      and printed.change() returns change
+      and Heading { exact: exact.explained, printed: printed.explained, unit }.row(
+        row
+      ) returns number {
+    change.units == printed.explained.units + printed.unexplained.units
+      and is_nearest(change.units, (exact.after - exact.before) * 10_000, unit)
+      and is_within_one(printed.explained.units, exact.explained.units, unit)
+      and is_within_one(printed.unexplained.units, exact.unexplained.units, unit)
+      and is_within_one(printed.error.units, exact.error.units, unit)
+      and is_within_one(number.units, row.units, unit)
+      and printed.unexplained.units.abs() <= printed.error.units
+  }
+}
+
+// The like-for-like part is rounded from its own totals alone, and the walk has to agree with it.
+pub proof fn a_bridge_in_units_is_close_and_adds_up(report: Bridge, unit: Unit) {
+  claim if rounding.balance(report.like_for_like.totals, unit) returns balance
+      and rounding.walk(bridging.walk_of(report), unit) returns walk
+      and walk.change() returns change
+      and walk.after() returns after {
+    walk.before.units
+          + balance.explained.units
+          + balance.unexplained.units
+          + walk.new.units
+          + walk.dropped.units
+        == after.units
+      and change.units == after.units - walk.before.units
+      and is_within_one(walk.before.units, report.before * 10_000, unit)
+      and is_within_one(walk.new.units, report.new.change * 10_000, unit)
+      and is_within_one(walk.dropped.units, report.dropped.change * 10_000, unit)
+      and is_within_one(after.units, report.after * 10_000, unit)
+      and is_within_one(change.units, (report.after - report.before) * 10_000, unit)
+  }
+
+  totals = report.like_for_like.totals
+  if rounding.balance(totals, unit) returns balance
+      and rounding.walk(bridging.walk_of(report), unit) returns walk {
+    rounding.nearest_is_unique(
+      balance.explained.units + balance.unexplained.units,
+      walk.like_for_like.units,
+      (totals.after - totals.before) * 10_000,
+      unit,
+    )
   }
 }

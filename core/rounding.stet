@@ -2,6 +2,8 @@
 // add up. With none, they're the exact amounts.
 import ./totals { Amount, Totals }
 
+part rounding_proofs
+
 // How much of a figure prints as 1, such as 1,000 for thousands.
 pub type Unit = Int where it >= 1
 
@@ -13,6 +15,23 @@ pub fn Balance.change(self) -> Amount { @explained + @unexplained }
 // The change is always the nearest. If its parts don't add up to that, the one that's closer to a
 // half is rounded the other way.
 pub fn balance(exact: Totals, wanted: Unit?) -> Balance {
+  claim if wanted is some(unit) {
+    is_rounded_balance(result, exact, unit)
+  } else {
+    result.explained == exact.explained
+      and result.unexplained == exact.unexplained
+      and result.error == exact.error
+  }
+
+  // Nothing is moved unless it has to be.
+  claim if wanted is some(unit)
+      and nearest(exact.explained, unit).units + nearest(exact.unexplained, unit).units
+        == nearest(exact.change(), unit).units {
+    is_nearest(result.explained.units, exact.explained.units, unit)
+      and is_nearest(result.unexplained.units, exact.unexplained.units, unit)
+      and is_nearest(result.error.units, exact.error.units, unit)
+  }
+
   unit = wanted else return Balance {
     explained: exact.explained,
     unexplained: exact.unexplained,
@@ -41,16 +60,48 @@ pub fn Walk.after(self) -> Amount { @before + @change() }
 // The steps are rounded so that their sums are less than a unit off too. The like-for-like change
 // is always the nearest, since new and dropped lines mustn't alter it.
 pub fn walk(exact: Walk, wanted: Unit?) -> Walk {
+  claim if wanted is some(unit) { is_rounded_walk(result, exact, unit) } else { result == exact }
+
+  // Nothing is moved unless it has to be.
+  claim if wanted is some(unit) {
+    change = nearest(exact.like_for_like, unit).units
+      + nearest(exact.new, unit).units
+      + nearest(exact.dropped, unit).units
+    if change == nearest(exact.change(), unit).units
+        and nearest(exact.before, unit).units + change == nearest(exact.after(), unit).units {
+      is_nearest_walk(result, exact, unit)
+    }
+  }
+
   unit = wanted else return exact
-  List
-      .filled_by(8, choice => candidate(exact, unit, choice))
-      .filter(each => is_close(each, exact, unit))
-      .min_by(each => cost(each, exact, unit))
-    else panic("some way of rounding the steps is always close")
+  near = candidate(exact, unit, 0)
+  adds_up =
+    near.change() == nearest(exact.change(), unit) and near.after() == nearest(exact.after(), unit)
+  if adds_up { near } else { least_moved(exact, unit) }
+}
+
+fn least_moved(exact: Walk, unit: Unit) -> Walk {
+  claim is_rounded_walk(result, exact, unit)
+
+  close_walks(exact, unit).min_by(each => cost(each, exact, unit)) else never
+}
+
+// Every way to round the steps that leaves their sums less than a unit off.
+fn close_walks(exact: Walk, unit: Unit) -> List<Walk> {
+  claim not result.is_empty() and every each in result { is_rounded_walk(each, exact, unit) }
+
+  candidates = List.filled_by(8, choice => candidate(exact, unit, choice))
+  close = candidates.filter(each => is_close(each, exact, unit))
+  spec sure = candidates[sure_choice(exact, unit)]
+  proof sure_choice_is_close(sure, exact, unit)
+  prove close.has(sure)
+  close
 }
 
 // Each bit of `choice` rounds one step the other way. The lowest choice wins a tie.
 fn candidate(exact: Walk, unit: Unit, choice: Int) -> Walk {
+  claim is_candidate(result, exact, unit, choice) and are_steps_close(result, exact, unit)
+
   Walk {
     before: neighbor(exact.before, unit, choice / 4 % 2 == 1),
     like_for_like: nearest(exact.like_for_like, unit),
@@ -61,6 +112,8 @@ fn candidate(exact: Walk, unit: Unit, choice: Int) -> Walk {
 
 // Each step is close already, so this only looks at the sums.
 fn is_close(printed: Walk, exact: Walk, unit: Unit) -> Bool {
+  claim if are_steps_close(printed, exact, unit) { result == is_rounded_walk(printed, exact, unit) }
+
   distance(printed.change(), exact.change(), unit) < span(unit)
     and distance(printed.after(), exact.after(), unit) < span(unit)
 }
@@ -84,12 +137,22 @@ pub data Heading { exact: Amount, printed: Amount, unit: Unit? }
 
 // The number for one of those rows. A row that repeats the total has to print as it does.
 pub fn Heading.row(self, amount: Amount) -> Amount {
+  claim if @unit is some(unit) {
+    if is_within_one(@printed.units, @exact.units, unit) {
+      is_within_one(result.units, amount.units, unit)
+    }
+  } else {
+    result == amount
+  }
+
   unit = @unit else return amount
   if amount == @exact { @printed } else { nearest(amount, unit) }
 }
 
 // The nearest whole number of units, with a half going away from zero.
 fn nearest(amount: Amount, unit: Unit) -> Amount {
+  claim is_nearest(result.units, amount.units, unit)
+
   magnitude = Int((i128(amount.units).abs() + span(unit) / 2) / span(unit))
   Amount(if amount < 0 { -magnitude } else { magnitude })
 }
@@ -97,6 +160,10 @@ fn nearest(amount: Amount, unit: Unit) -> Amount {
 // The whole number of units on one side of an amount or the other. If the amount is a whole number
 // of units, that's the only one.
 fn neighbor(amount: Amount, unit: Unit, is_farther: Bool) -> Amount {
+  claim is_neighbor(result.units, amount.units, unit, is_farther)
+  claim is_within_one(result.units, amount.units, unit)
+  claim is_farther or is_nearest(result.units, amount.units, unit)
+
   near = nearest(amount, unit)
   direction = Int((amount.units - i128(near.units) * unit).sign())
   if is_farther { near + Amount(direction) } else { near }
@@ -108,3 +175,61 @@ fn distance(printed: Amount, exact: Amount, unit: Unit) -> i128 {
 }
 
 fn span(unit: Unit) -> i128 { i128(unit) * 10_000 }
+
+// Whether a printed number is whole, and less than one unit from the exact amount. Both are in
+// ten-thousandths, here and in `is_nearest`.
+pub spec fn is_within_one(printed: Int, exact: Int, unit: Int) -> Bool {
+  printed % 10_000 == 0 and (printed * unit - exact).abs() < unit * 10_000
+}
+
+pub spec fn is_nearest(printed: Int, exact: Int, unit: Int) -> Bool {
+  gap = (printed * unit - exact).abs()
+  printed % 10_000 == 0
+    and (gap < unit * 5_000 or (gap == unit * 5_000 and (printed * unit).abs() > exact.abs()))
+}
+
+pub spec fn is_rounded_balance(printed: Balance, exact: Totals, unit: Int) -> Bool {
+  is_nearest(
+    printed.explained.units + printed.unexplained.units,
+    (exact.after - exact.before) * 10_000,
+    unit,
+  )
+    and is_within_one(printed.explained.units, exact.explained.units, unit)
+    and is_within_one(printed.unexplained.units, exact.unexplained.units, unit)
+    and is_within_one(printed.error.units, exact.error.units, unit)
+    and printed.unexplained.units.abs() <= printed.error.units
+}
+
+spec fn are_steps_close(printed: Walk, exact: Walk, unit: Int) -> Bool {
+  is_nearest(printed.like_for_like.units, exact.like_for_like.units, unit)
+    and is_within_one(printed.before.units, exact.before.units, unit)
+    and is_within_one(printed.new.units, exact.new.units, unit)
+    and is_within_one(printed.dropped.units, exact.dropped.units, unit)
+}
+
+pub spec fn is_rounded_walk(printed: Walk, exact: Walk, unit: Int) -> Bool {
+  are_steps_close(printed, exact, unit)
+    and is_within_one(change_of(printed), change_of(exact), unit)
+    and is_within_one(
+      printed.before.units + change_of(printed),
+      exact.before.units + change_of(exact),
+      unit,
+    )
+}
+
+pub spec fn is_nearest_walk(printed: Walk, exact: Walk, unit: Int) -> Bool {
+  is_nearest(printed.like_for_like.units, exact.like_for_like.units, unit)
+    and is_nearest(printed.before.units, exact.before.units, unit)
+    and is_nearest(printed.new.units, exact.new.units, unit)
+    and is_nearest(printed.dropped.units, exact.dropped.units, unit)
+    and is_nearest(change_of(printed), change_of(exact), unit)
+    and is_nearest(
+      printed.before.units + change_of(printed),
+      exact.before.units + change_of(exact),
+      unit,
+    )
+}
+
+spec fn change_of(steps: Walk) -> Int {
+  steps.like_for_like.units + steps.new.units + steps.dropped.units
+}
