@@ -125,6 +125,7 @@ proof fn continuing_is_found(node: Node, path: [Text], kind: Kind, leaves: [Leaf
   lines.own_line_is_counted(node, path, leaves, :continuing)
   if leaves_at(continuing, path).is_empty()
       and continuing.first_where(line => is_under(line.path, path)) is some(line) {
+    // A line further down is under one of the children.
     prove node.children.any(child => child.name == line.path[path.size])
   }
 }

@@ -74,7 +74,7 @@ pub proof fn tree_is_unique(a: Node, b: Node, path: [Text], leaves: [Leaf]) {
 
   // Each tree has a child for just the names that lead to a leaf.
   names_are_shared(a, b, path, leaves)
-  names_are_shared(b, a, path, leaves)
+  names_are_shared(b, a, path, leaves)  // The same holds the other way round.
   same_members_sorted(names_in(a), names_in(b), (x, y) => x < y)
   prove every i, child in a.children { child == b.children[i] } by {
     tree_is_unique(child, b.children[i], path + [child.name], leaves)

@@ -41,7 +41,4 @@ proof fn sure_choice_is_close(printed: Walk, exact: Walk, unit: Unit) {
 pub proof fn nearest_is_unique(a: Int, b: Int, exact: Int, unit: Unit) {
   require is_nearest(a, exact, unit) and is_nearest(b, exact, unit)
   claim a == b
-
-  prove if a < b { a * unit + 10_000 * unit <= b * unit }
-  prove if b < a { b * unit + 10_000 * unit <= a * unit }
 }
