@@ -66,6 +66,43 @@ In each largest branch that has no continuing line, the new lines are one **grou
 
 **A line that was renamed or moved shows as one dropped and one new,** and its growth is left out of like for like. To avoid that, pass it as one leaf that has both figures.
 
+## Whole units
+
+To make long amounts easier to take in, ask a summary or a bridge for its text in a unit: 1,000 for thousands, 100 if your figures are in cents, or 1 just to lose the decimals.
+
+```stet
+sales = [
+  Leaf { path: ["food", "bread"], before: 1_000_400, after: 1_103_100 },
+  Leaf { path: ["drinks", "coffee"], before: 400_200, after: 200_100 },
+  Leaf { path: ["drinks", "juice"], before: 199_800, after: 94_700 },
+  Leaf { path: ["drinks", "tea"], before: 100_000, after: 100_000 },
+  Leaf { path: ["soap"], before: 600_000, after: 660_440 },
+  Leaf { path: ["online", "books"], before: 0, after: 1_500_200 },
+  Leaf { path: ["online", "music"], before: 0, after: 299_900 },
+  Leaf { path: ["food", "cake"], before: 0, after: 99_700 },
+  Leaf { path: ["drinks", "cola"], before: 299_900, after: 0 },
+]
+
+Console.print(branches.bridge(sales, 3).text_in_units(1_000))
+```
+```text
+before 2,600
+like for like -142: explained -140, unexplained -2, error 8
+  everything up 10% (+160)
+    except drinks down 50% (-300)
+      except drinks / tea unchanged (0)
+new +1,900 in 3 lines
+  including online +1,800 in 2 lines
+  including food / cake +100 in 1 line
+dropped -300 in 1 line
+  including drinks / cola -300 in 1 line
+after 4,058, change +1,458
+```
+
+The text doesn't name the unit, and the values that you read stay exact, so this bridge's `after` is still 4,058,140.
+
+Each amount is normally the nearest whole number, with a half going away from zero. **If the totals then wouldn't add up, an amount is rounded the other way,** and is still less than one unit off. So in a unit of 1, +160.5 explained and +0.5 unexplained print as +161 and 0, for a change of +161. A bridge still walks from its total before to its total after, and its like-for-like part prints the same numbers as that summary would alone. Statements and groups aren't moved to add up, so their sum may differ a little from the total that they belong to.
+
 ## Calls
 
 | Call | What it does |
@@ -77,6 +114,7 @@ In each largest branch that has no continuing line, the new lines are one **grou
 | `bridge(leaves, max_statements, factors, max_groups)` | Returns a `Bridge`. `factors` and `max_groups` may be left out. |
 | `Bridges.new(leaves, max_statements, factors, max_groups)` | Searches once for every number of statements up to that one. |
 | `bridges.best(size)` | Returns the `Bridge` with at most `size` statements. It panics if `size` is above `bridges.max_statements()`. |
+| `summary.text_in_units(unit)`, `bridge.text_in_units(unit)` | Returns the text with each amount as a whole number of `unit`. It panics if `unit` is below 1. |
 
 | Type | What it holds |
 |-|-|
@@ -89,7 +127,7 @@ In each largest branch that has no continuing line, the new lines are one **grou
 | `Group` | A `path`, and the `count` and `change` of its lines. |
 | `Tally` | A `count` of lines, and their `change`. |
 
-Figures are whole numbers in any one unit, such as cents, and may be negative. A `Factor` has four decimal places, and so does an `Amount` such as `explained`, so nothing is ever rounded. A bridge's own totals and changes are whole numbers. No factor explains a figure that started at 0, so its change is a miss.
+Figures are whole numbers in any one unit, such as cents, and may be negative. A `Factor` has four decimal places, and so does an `Amount` such as `explained`, so no value is ever rounded. A bridge's own totals and changes are whole numbers. No factor explains a figure that started at 0, so its change is a miss.
 
 There are 86 `default_factors`, in rising order: 0 to 0.7 in steps of 0.05, 0.75 to 1.25 in steps of 0.01, 1.3 to 2 in steps of 0.05, and then 2.5, 3, 4, 5 and 10. Of two that fit equally well, the smaller wins. A change of half a percent or less needs factors of your own. To pass them, write `summarize(sales, 3, [0.995, 1, 1.005])`, and only those are used. Include 1 if an exception may say "unchanged".
 
@@ -128,12 +166,20 @@ These are proved for `bridge` and for each size of `Bridges`:
 - The like-for-like part equals the summary of the continuing lines alone, ties included. So adding, removing or changing a new, dropped or idle line never alters it.
 - A bridge fails exactly when a summary of all the same leaves does.
 
-The proofs assume the claims of Stet's standard library, such as that a sort sorts. They stop at the values in a `Summary` or a `Bridge`, and say nothing about a call that panics.
+These are proved of the numbers that are worked out for `text_in_units`, in core/rounding.stet. Putting each one in its place in the text is only tested.
+
+- Each is a whole number, and less than one unit from the exact amount.
+- The explained and the unexplained add up to a summary's change, which is always the nearest number. The error is never less than the magnitude of the unexplained.
+- A bridge's total before, plus the explained, the unexplained, the new and the dropped, is its total after. Its change is the difference between those two totals.
+- If a summary's nearest numbers add up, its last row has just those. The same goes for a bridge's two totals and its like-for-like, new, dropped and whole changes.
+
+The proofs assume the claims of Stet's standard library, such as that a sort sorts. They stop at those numbers and the values in a `Summary` or a `Bridge`, and say nothing about a call that panics.
 
 ## What's only tested
 
-- That valid input never panics. Arithmetic, indexes and the size that's passed to `best` are checked as the code runs. Tests try figures that reach the limit, the most extreme factors, the longest paths and 1,000 nested statements.
+- That valid input never panics. Arithmetic, indexes, the size that's passed to `best` and the unit are checked as the code runs. Tests try figures that reach the limit, the most extreme factors, the longest paths and 1,000 nested statements.
 - The printed text, including that no control character in a name gets through, and that a name such as "everything" or "beer / wine" can't pass for another place.
+- That a text in a unit differs only in its amounts, which amounts are rounded the other way, that statements and groups otherwise get the nearest number, and that new and dropped lines don't alter the like-for-like rows. The text is read back and compared with a slow, plain model.
 - Which reason and path a refusal gives, and that a bridge's are the same as its summary's.
 - How ties are broken, among summaries and among misses, and that the order of the leaves doesn't affect that.
 - The exact list of `default_factors`, its order, and that `Summaries.new` and bridges use it too.
