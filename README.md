@@ -144,18 +144,19 @@ A bridge takes about as long as a summary of the same leaves, even with a millio
 These hold whenever a call returns, for `summarize` and for each size of `Summaries`. They're about the leaves that you passed in. proved.stet states most of them, in terms that core/meaning.stet and core/summary.stet define.
 
 - A summary has no more statements than you allowed, counting its exceptions, and uses only your factors.
-- The error that it reports is the real error of its statements, with each leaf following the nearest one at or above it. No other list of paths and factors that you allowed has less, and any shorter one has more.
+- The error that it reports is the real error of its statements, with each leaf following the nearest one at or above it.
+- No other summary with your factors and within your limit has less error, and any shorter one has more.
 - Allowing more statements never increases the error.
 - The explained and the unexplained change add up exactly to the change in your leaves.
 - Each leaf is counted once. A statement's totals are those of the leaves that follow it, `uncovered` has the rest, and `totals` has them all. What a statement explains is its `before` total times its growth.
 - Each statement is listed once, directly inside the nearest one above it, and in order of path.
 - `misses` has each leaf that isn't predicted exactly, once, with its path and amount, and nothing else. The largest come first.
 - `factor_for` returns the factor of the nearest statement at or above any path, or 1 if there's none.
-- A search fails for the four reasons above, and for no other.
+- A search fails with `InvalidLeaves` exactly when one of the four reasons under Calls applies.
 
-Two more are proved for `summarize` when it's given no factors:
+Two more are proved for `summarize` with the default factors:
 
-- If every figure changed by the same whole percent, from down 25% to up 25%, and you allow any statements, the summary has no error and at most one statement.
+- If every figure changed by the same whole percent, from down 25% to up 25%, and you allow one statement or more, the summary has no error and at most one statement.
 - The error is never more than with just these 46 factors: 0 to 2 in steps of 0.05, and 2.5, 3, 4, 5 and 10.
 
 These are proved for `bridge` and for each size of `Bridges`:
@@ -166,14 +167,15 @@ These are proved for `bridge` and for each size of `Bridges`:
 - The like-for-like part equals the summary of the continuing lines alone, ties included. So adding, removing or changing a new, dropped or idle line never alters it.
 - A bridge fails exactly when a summary of all the same leaves does.
 
-These are proved of the numbers that are worked out for `text_in_units`, in core/rounding.stet. Putting each one in its place in the text is only tested.
+For `text_in_units`, only the rounding is proved, in core/rounding.stet. That it's given the right amounts and your unit, and that each number is printed in its place, is only tested.
 
-- Each is a whole number, and less than one unit from the exact amount.
+- Each rounded amount is a whole number, and less than one unit from the exact amount.
 - The explained and the unexplained add up to a summary's change, which is always the nearest number. The error is never less than the magnitude of the unexplained.
 - A bridge's total before, plus the explained, the unexplained, the new and the dropped, is its total after. Its change is the difference between those two totals.
-- If a summary's nearest numbers add up, its last row has just those. The same goes for a bridge's two totals and its like-for-like, new, dropped and whole changes.
+- A summary's explained, unexplained and error are the nearest numbers, unless the first two then wouldn't add up to its change.
+- A bridge's totals before and after, its new and dropped, and its whole change are the nearest numbers, unless they then wouldn't add up.
 
-The proofs assume the claims of Stet's standard library, such as that a sort sorts. They stop at those numbers and the values in a `Summary` or a `Bridge`, and say nothing about a call that panics.
+The proofs assume the claims of Stet's standard library, such as that a sort sorts. They cover that rounding and the values in a `Summary` or a `Bridge`. They say nothing about printed text, or about a call that panics.
 
 ## What's only tested
 
