@@ -212,6 +212,41 @@ test "in a tie, the dropped lines move before the new ones" {
     """
 }
 
+test "a line that's close to a whole number of units prints as that number" {
+  soap = leaf("soap", 4_540, 2_043)
+  expect bridge([soap, leaf("cola", 5, 0)], 1).text_in_units(1_000) == """
+    before 4
+    like for like -2: explained -2, unexplained 0, error 0
+      soap down 55% (-2)
+    dropped 0 in 1 line
+      including cola 0 in 1 line
+    after 2, change -2
+    """
+  expect bridge([soap, leaf("cola", 1_005, 0)], 1).text_in_units(1_000) == """
+    before 5
+    like for like -2: explained -2, unexplained 0, error 0
+      soap down 55% (-2)
+    dropped -1 in 1 line
+      including cola -1 in 1 line
+    after 2, change -3
+    """
+}
+
+test "if no way stays within three quarters of a unit, the farthest amount is as close as can be" {
+  // The new and the dropped would each be 0.8 off, and the change 0.88.
+  leaves = [leaf("soap", 14_800, 16_280), leaf("cake", 0, 2_200), leaf("cola", 1_800, 0)]
+  expect bridge(leaves, 1).text_in_units(1_000) == """
+    before 17
+    like for like +1: explained +1, unexplained 0, error 0
+      soap up 10% (+1)
+    new +2 in 1 line
+      including cake +2 in 1 line
+    dropped -1 in 1 line
+      including cola -1 in 1 line
+    after 19, change +2
+    """
+}
+
 test "a unit below 1 stops a bridge" {
   sim.allow_panics(1)
   unit = each(0, -1_000, Int.min_value())
