@@ -73,6 +73,12 @@ pub fn walk(exact: Walk, wanted: Unit?) -> Walk {
     }
   }
 
+  claim if wanted is some(unit) { is_close_enough(result, exact, unit) }
+
+  // An amount that's nearly whole, such as a tiny line's, is never rounded the long way. Seven
+  // eighths is as good as can be promised, since a few walks need it.
+  claim if wanted is some(unit) { farthest(result, exact, unit) <= unit * 8_750 }
+
   unit = wanted else return exact
   near = candidate(exact, unit, 0)
   adds_up =
@@ -215,6 +221,24 @@ pub spec fn is_rounded_walk(printed: Walk, exact: Walk, unit: Int) -> Bool {
       exact.before.units + change_of(exact),
       unit,
     )
+}
+
+// How far off the worst of the amounts that may move is, in ten-thousandths.
+spec fn farthest(printed: Walk, exact: Walk, unit: Int) -> Int {
+  before = printed.before.units * unit - exact.before.units
+  new = printed.new.units * unit - exact.new.units
+  dropped = printed.dropped.units * unit - exact.dropped.units
+  change = change_of(printed) * unit - change_of(exact)
+  max(max(before.abs(), (before + change).abs()), max(change.abs(), max(new.abs(), dropped.abs())))
+}
+
+// Whether nothing is more than three quarters of a unit off, or else no way is any closer.
+spec fn is_close_enough(printed: Walk, exact: Walk, unit: Int) -> Bool {
+  every other: Walk {
+    if is_rounded_walk(other, exact, unit) {
+      farthest(printed, exact, unit) <= max(unit * 7_500, farthest(other, exact, unit))
+    }
+  }
 }
 
 pub spec fn is_nearest_walk(printed: Walk, exact: Walk, unit: Int) -> Bool {

@@ -50,19 +50,38 @@ fn nearest(exact: Int, unit: Int) -> Int {
     else panic("no number is close")
 }
 
-// Tries every way to round these amounts, and checks that none that adds up beats the printed one.
-fn expect_best(readings: [Reading], unit: Int, adds_up: fn([Int]) -> Bool) {
-  var ways: List<List<Int>> = [[]]
+type Way = List<Int>
+
+// Every way to round these amounts.
+fn ways_to_round(readings: [Reading], unit: Int) -> List<Way> {
+  var ways: List<Way> = [[]]
   for reading in readings {
     ways = ways.flat_map(way => allowed(reading.exact, unit).map(number => way + [number]))
   }
 
+  ways
+}
+
+// Keeps the ways in which nothing is more than three quarters of a unit off. If there are none, it
+// keeps those whose farthest amount is the closest.
+fn close_enough(ways: [Way], readings: [Reading], unit: Int) -> List<Way> {
+  close = ways.filter(way => farthest(way, readings, unit) * 4 <= i128(unit) * 10_000 * 3)
+  if not close.is_empty() { return close }
+  ways.filter(way => {
+    ways.all(other => farthest(way, readings, unit) <= farthest(other, readings, unit))
+  })
+}
+
+fn farthest(way: [Int], readings: [Reading], unit: Int) -> i128 {
+  List.filled_by(way.size, i => gap(way[i], readings[i].exact, unit)).max() else panic("no amounts")
+}
+
+// Checks that the printed way is one of these, and that none of the others beats it.
+fn expect_best(ways: [Way], readings: [Reading], unit: Int) {
   printed = readings.map(each => each.printed)
-  expect ways.has(printed) and adds_up(printed)
+  expect ways.has(printed)
   for way in ways {
-    if adds_up(way) {
-      expect cost(printed, readings, unit) <= cost(way, readings, unit)
-    }
+    expect cost(printed, readings, unit) <= cost(way, readings, unit)
   }
 }
 
@@ -89,7 +108,8 @@ fn expect_summary(leaves: [Leaf], size: Size, factors: [Factor], unit: Int) {
   readings = readings_of("{story}", story.text_in_units(unit))
   [change, explained, unexplained, error] = readings[story.size..] else panic("no totals")
   expect change.printed == nearest(change.exact, unit)
-  expect_best([explained, unexplained], unit, way => way.sum() == change.printed)
+  ways = ways_to_round([explained, unexplained], unit).filter(way => way.sum() == change.printed)
+  expect_best(ways, [explained, unexplained], unit)
   expect_rows(readings[..story.size], explained, unit)
   expect allowed(error.exact, unit).has(error.printed)
   expect error.printed == max(nearest(error.exact, unit), unexplained.printed.abs())
@@ -101,10 +121,12 @@ fn expect_bridge(leaves: [Leaf], size: Size, factors: [Factor], unit: Int) {
   readings = readings_of("{report}", text)
   like_for_like = labeled(readings, "explained").printed + labeled(readings, "unexplained").printed
   steps = ["before", "new", "dropped", "change", "after"].map(label => labeled(readings, label))
-  expect_best(steps, unit, way => {
+  ways = ways_to_round(steps, unit).filter(way => {
     [before, new, dropped, change, after] = way else panic("a step is missing")
     before + like_for_like + new + dropped == after and after - before == change
   })
+
+  expect_best(close_enough(ways, steps, unit), steps, unit)
 
   for (label, side) in [("new", report.new), ("dropped", report.dropped)] {
     at = readings.find_where(each => each.label == label) else continue
@@ -154,6 +176,24 @@ test "every small walk matches the model" {
       ]
 
       expect_bridge(leaves, 1, some_factors, 4)
+    }
+  }
+}
+
+// Quarters never put an amount more than three quarters off, so these are in tenths and in eighths.
+test "every walk in finer steps matches the model" {
+  unit = each(8, 10)
+  before = each(unit..2 * unit)
+  change = each(0..unit)
+  for new in 0..unit {
+    for dropped in 0..unit {
+      leaves = [
+        Leaf { path: ["tea"], before, after: before + change },
+        Leaf { path: ["cake"], before: 0, after: new },
+        Leaf { path: ["cola"], before: dropped, after: 0 },
+      ]
+
+      expect_bridge(leaves, 0, [], unit)
     }
   }
 }
