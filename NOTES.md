@@ -36,6 +36,9 @@
 - A printed bridge leaves out its "new" or "dropped" row only if there are no such lines, and has no row for the lines in no named group. Names and numbers print as in a summary, and counts have commas. A change has a sign unless it's 0, and a total only if it's negative.
 - A bridge may take up to half as long again as a summary of the same leaves, even with a million of them, or with the longest paths. It may take longer where its exceptions nest deeply and the summary's don't.
 - If a summary in a unit wouldn't add up, whichever of the explained and the unexplained is closer to a half is rounded the other way, and in a tie that's the unexplained.
-- If the rest of a bridge then wouldn't add up, as few of its other totals and changes as possible are rounded the other way, and among those ways the closest to the exact amounts wins. In a tie, the total before is the last to move, and the new is the last but one.
+- If the rest of a bridge then wouldn't add up, its totals before and after, its new and dropped, and its whole change are rounded in one of the ways that do. These steps choose it, in order:
+  - Keep the ways in which none of those five is more than three quarters of a unit off. If there are none, keep those whose farthest amount is the closest.
+  - Keep those that round the fewest of the five the other way, and then those that are closest to the exact amounts in all.
+  - In a tie, the total before is the last to move, and the new is the last but one.
 - A statement or a group whose amount is exactly the explained change, or its side's change, prints as that does. An error that would print as less than the magnitude of the unexplained change is rounded up.
 - In a unit, commas and signs go by the number that's printed, and a row whose amount prints as 0 stays.

@@ -174,6 +174,7 @@ For `text_in_units`, only the rounding is proved, in core/rounding.stet. That it
 - A bridge's total before, plus the explained, the unexplained, the new and the dropped, is its total after. Its change is the difference between those two totals.
 - A summary's explained, unexplained and error are the nearest numbers, unless the first two then wouldn't add up to its change.
 - A bridge's totals before and after, its new and dropped, and its whole change are the nearest numbers, unless they then wouldn't add up.
+- None of those five is more than three quarters of a unit off, unless every way to add up has one that's at least as far off. None is ever more than seven eighths off.
 
 The proofs assume the claims of Stet's standard library, such as that a sort sorts. They cover that rounding and the values in a `Summary` or a `Bridge`. They say nothing about printed text, or about a call that panics.
 

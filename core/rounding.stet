@@ -87,20 +87,33 @@ pub fn walk(exact: Walk, wanted: Unit?) -> Walk {
 }
 
 fn least_moved(exact: Walk, unit: Unit) -> Walk {
-  claim is_rounded_walk(result, exact, unit)
+  claim is_rounded_walk(result, exact, unit) and is_close_enough(result, exact, unit)
+  claim farthest(result, exact, unit) <= unit * 8_750
 
   close_walks(exact, unit).min_by(each => cost(each, exact, unit)) else never
 }
 
 // Every way to round the steps that leaves their sums less than a unit off.
 fn close_walks(exact: Walk, unit: Unit) -> List<Walk> {
-  claim not result.is_empty() and every each in result { is_rounded_walk(each, exact, unit) }
+  claim every each in result { is_rounded_walk(each, exact, unit) }
+  claim every other: Walk {
+    if is_rounded_walk(other, exact, unit) { result.has(other) }
+  }
+
+  claim any each in result { farthest(each, exact, unit) <= unit * 8_750 }
 
   candidates = List.filled_by(8, choice => candidate(exact, unit, choice))
   close = candidates.filter(each => is_close(each, exact, unit))
   spec sure = candidates[sure_choice(exact, unit)]
   proof sure_choice_is_close(sure, exact, unit)
   prove close.has(sure)
+  prove every other: Walk {
+    if is_rounded_walk(other, exact, unit) { close.has(other) }
+  } by {
+    no_way_is_missed(other, candidates[choice_of(other, exact, unit)], exact, unit)
+    prove candidates.has(other)
+  }
+
   close
 }
 
@@ -124,8 +137,11 @@ fn is_close(printed: Walk, exact: Walk, unit: Unit) -> Bool {
     and distance(printed.after(), exact.after(), unit) < span(unit)
 }
 
-// How many numbers aren't the nearest, and then how far off they all are.
-fn cost(printed: Walk, exact: Walk, unit: Unit) -> (Int, i128) {
+// How far off the worst number is, where anything up to three quarters of a unit is as good as the
+// nearest. Then how many numbers aren't the nearest, and then how far off they all are.
+fn cost(printed: Walk, exact: Walk, unit: Unit) -> (i128, Int, i128) {
+  claim result.0 == max(unit * 7_500, farthest(printed, exact, unit))
+
   pairs = [
     (printed.before, exact.before),
     (printed.new, exact.new),
@@ -134,8 +150,10 @@ fn cost(printed: Walk, exact: Walk, unit: Unit) -> (Int, i128) {
     (printed.after(), exact.after()),
   ]
 
+  distances = pairs.map(((number, amount)) => distance(number, amount, unit))
+  worst = max(distances.max() else never, span(unit) * 3 / 4)
   moved = pairs.count(((number, amount)) => number != nearest(amount, unit))
-  (moved, pairs.sum(((number, amount)) => distance(number, amount, unit)))
+  (worst, moved, distances.sum())
 }
 
 // A total that has rows of its own: what's explained, or the change on one side of a bridge.
