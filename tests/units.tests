@@ -247,6 +247,29 @@ test "if no way stays within three quarters of a unit, the farthest amount is as
     """
 }
 
+test "a total isn't moved if other amounts can move instead" {
+  leaves = [leaf("soap", 10_000, 11_200), leaf("cake", 0, 2_450), leaf("cola", 1_250, 0)]
+  expect bridge(leaves, 1).text_in_units(1_000) == """
+    before 11
+    like for like +1: explained +1, unexplained 0, error 0
+      soap up 12% (+1)
+    new +3 in 1 line
+      including cake +3 in 1 line
+    dropped -1 in 1 line
+      including cola -1 in 1 line
+    after 14, change +3
+    """
+}
+
+test "a total is moved if nothing else can be" {
+  expect bridge([leaf("soap", 10_400, 10_600)], 1).text_in_units(1_000) == """
+    before 10
+    like for like 0: explained 0, unexplained 0, error 0
+      soap up 2% (0)
+    after 10, change 0
+    """
+}
+
 test "a unit below 1 stops a bridge" {
   sim.allow_panics(1)
   unit = each(0, -1_000, Int.min_value())
