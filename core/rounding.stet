@@ -74,6 +74,7 @@ pub fn walk(exact: Walk, wanted: Unit?) -> Walk {
   }
 
   claim if wanted is some(unit) { is_close_enough(result, exact, unit) }
+  claim if wanted is some(unit) { spares_totals(result, exact, unit) }
 
   // An amount that's nearly whole, such as a tiny line's, is never rounded the long way. Seven
   // eighths is as good as can be promised, since a few walks need it.
@@ -257,6 +258,23 @@ spec fn is_close_enough(printed: Walk, exact: Walk, unit: Int) -> Bool {
       farthest(printed, exact, unit) <= max(unit * 7_500, farthest(other, exact, unit))
     }
   }
+}
+
+// Whether no other way that's close enough leaves more of the two totals at their nearest.
+spec fn spares_totals(printed: Walk, exact: Walk, unit: Int) -> Bool {
+  limit = max(unit * 7_500, farthest(printed, exact, unit))
+  every other: Walk {
+    if is_rounded_walk(other, exact, unit) and farthest(other, exact, unit) <= limit {
+      nearest_totals(other, exact, unit) <= nearest_totals(printed, exact, unit)
+    }
+  }
+}
+
+// How many of the totals before and after are the nearest numbers.
+spec fn nearest_totals(printed: Walk, exact: Walk, unit: Int) -> Int {
+  after = printed.before.units + change_of(printed)
+  Int(is_nearest(printed.before.units, exact.before.units, unit))
+    + Int(is_nearest(after, exact.before.units + change_of(exact), unit))
 }
 
 pub spec fn is_nearest_walk(printed: Walk, exact: Walk, unit: Int) -> Bool {

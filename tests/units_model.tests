@@ -76,6 +76,21 @@ fn farthest(way: [Int], readings: [Reading], unit: Int) -> i128 {
   List.filled_by(way.size, i => gap(way[i], readings[i].exact, unit)).max() else panic("no amounts")
 }
 
+// Keeps the ways that leave the most of a bridge's two totals at their nearest.
+fn sparing_totals(ways: [Way], readings: [Reading], unit: Int) -> List<Way> {
+  most = ways.map(way => totals_spared(way, readings, unit)).max()
+  ways.filter(way => totals_spared(way, readings, unit) == most)
+}
+
+fn totals_spared(way: [Int], readings: [Reading], unit: Int) -> Int {
+  var spared = 0
+  for i, reading in readings {
+    spared += Int(reading.label is "before" | "after" and way[i] == nearest(reading.exact, unit))
+  }
+
+  spared
+}
+
 // Checks that the printed way is one of these, and that none of the others beats it.
 fn expect_best(ways: [Way], readings: [Reading], unit: Int) {
   printed = readings.map(each => each.printed)
@@ -126,7 +141,7 @@ fn expect_bridge(leaves: [Leaf], size: Size, factors: [Factor], unit: Int) {
     before + like_for_like + new + dropped == after and after - before == change
   })
 
-  expect_best(close_enough(ways, steps, unit), steps, unit)
+  expect_best(sparing_totals(close_enough(ways, steps, unit), steps, unit), steps, unit)
 
   for (label, side) in [("new", report.new), ("dropped", report.dropped)] {
     at = readings.find_where(each => each.label == label) else continue
