@@ -38,6 +38,7 @@
 - If a summary in a unit wouldn't add up, whichever of the explained and the unexplained is closer to a half is rounded the other way, and in a tie that's the unexplained.
 - If the rest of a bridge then wouldn't add up, its totals before and after, its new and dropped, and its whole change are rounded in one of the ways that do. These steps choose it, in order:
   - Keep the ways in which none of those five is more than three quarters of a unit off. If there are none, keep those whose farthest amount is the closest.
+  - Keep those that leave the most of the two totals at their nearest.
   - Keep those that round the fewest of the five the other way, and then those that are closest to the exact amounts in all.
   - In a tie, the total before is the last to move, and the new is the last but one.
 - A statement or a group whose amount is exactly the explained change, or its side's change, prints as that does. An error that would print as less than the magnitude of the unexplained change is rounded up.

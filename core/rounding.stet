@@ -89,7 +89,7 @@ pub fn walk(exact: Walk, wanted: Unit?) -> Walk {
 
 fn least_moved(exact: Walk, unit: Unit) -> Walk {
   claim is_rounded_walk(result, exact, unit) and is_close_enough(result, exact, unit)
-  claim farthest(result, exact, unit) <= unit * 8_750
+  claim spares_totals(result, exact, unit) and farthest(result, exact, unit) <= unit * 8_750
 
   close_walks(exact, unit).min_by(each => cost(each, exact, unit)) else never
 }
@@ -138,10 +138,12 @@ fn is_close(printed: Walk, exact: Walk, unit: Unit) -> Bool {
     and distance(printed.after(), exact.after(), unit) < span(unit)
 }
 
-// How far off the worst number is, where anything up to three quarters of a unit is as good as the
-// nearest. Then how many numbers aren't the nearest, and then how far off they all are.
-fn cost(printed: Walk, exact: Walk, unit: Unit) -> (i128, Int, i128) {
+// What's wrong with a way of rounding, worst first: how far off its farthest number is, how many
+// totals aren't the nearest, how many numbers aren't, and how far off they all are. Anything up to
+// three quarters of a unit counts as the same distance in the first of those.
+fn cost(printed: Walk, exact: Walk, unit: Unit) -> (i128, Int, Int, i128) {
   claim result.0 == max(unit * 7_500, farthest(printed, exact, unit))
+  claim result.1 == 2 - nearest_totals(printed, exact, unit)
 
   pairs = [
     (printed.before, exact.before),
@@ -153,8 +155,16 @@ fn cost(printed: Walk, exact: Walk, unit: Unit) -> (i128, Int, i128) {
 
   distances = pairs.map(((number, amount)) => distance(number, amount, unit))
   worst = max(distances.max() else never, span(unit) * 3 / 4)
-  moved = pairs.count(((number, amount)) => number != nearest(amount, unit))
-  (worst, moved, distances.sum())
+  moved_totals = Int(is_moved(printed.before, exact.before, unit))
+    + Int(is_moved(printed.after(), exact.after(), unit))
+  moved = pairs.count(((number, amount)) => is_moved(number, amount, unit))
+  (worst, moved_totals, moved, distances.sum())
+}
+
+fn is_moved(printed: Amount, exact: Amount, unit: Unit) -> Bool {
+  claim result != is_nearest(printed.units, exact.units, unit)
+
+  printed != nearest(exact, unit)
 }
 
 // A total that has rows of its own: what's explained, or the change on one side of a bridge.

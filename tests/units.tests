@@ -161,15 +161,26 @@ test "a count of lines isn't an amount, and a total has a sign only if it prints
     """
 }
 
-test "a bridge that wouldn't add up moves the amount that's closest to a half" {
-  expect bridge([leaf("soap", 10_300, 10_300), leaf("cake", 0, 250)], 1).text_in_units(1_000) == """
+test "an amount goes as far as three quarters of a unit to spare a total" {
+  soap = each(10_300, 10_450)
+  expect bridge([leaf("soap", soap, soap), leaf("cake", 0, 250)], 1).text_in_units(1_000) == """
+    before 10
+    like for like 0: explained 0, unexplained 0, error 0
+    new +1 in 1 line
+      including cake +1 in 1 line
+    after 11, change +1
+    """
+}
+
+test "if it would go any farther, the total that's closer to a half moves" {
+  expect bridge([leaf("soap", 10_300, 10_300), leaf("cake", 0, 249)], 1).text_in_units(1_000) == """
     before 10
     like for like 0: explained 0, unexplained 0, error 0
     new 0 in 1 line
       including cake 0 in 1 line
     after 10, change 0
     """
-  expect bridge([leaf("soap", 10_450, 10_450), leaf("cake", 0, 250)], 1).text_in_units(1_000) == """
+  expect bridge([leaf("soap", 10_450, 10_450), leaf("cake", 0, 249)], 1).text_in_units(1_000) == """
     before 11
     like for like 0: explained 0, unexplained 0, error 0
     new 0 in 1 line
