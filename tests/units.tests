@@ -86,6 +86,15 @@ test "statements aren't moved to add up to what's explained" {
     """
 }
 
+test "a statement doesn't print as more than what's explained" {
+  leaves = [leaf("bread", 1_000, 1_550), leaf("soap", 100, 120), leaf("tea", 0, 700)]
+  expect summarize(leaves, 2).text_in_units(1_000) == """
+    bread up 55% (0)
+    soap up 20% (0)
+    change +1: explained 0, unexplained +1, error 1
+    """
+}
+
 test "a unit below 1 stops a summary" {
   sim.allow_panics(1)
   unit = each(0, -1_000, Int.min_value())
@@ -278,6 +287,27 @@ test "a total is moved if nothing else can be" {
     like for like 0: explained 0, unexplained 0, error 0
       soap up 2% (0)
     after 10, change 0
+    """
+}
+
+test "a group doesn't print as more than its side" {
+  leaves = [
+    leaf("soap", 10_000, 9_100),
+    leaf("cake", 0, 400),
+    leaf("cola", 590, 0),
+    leaf("gum", 10, 0),
+  ]
+
+  expect bridge(leaves, 1).text_in_units(1_000) == """
+    before 11
+    like for like -1: explained -1, unexplained 0, error 0
+      soap down 9% (-1)
+    new 0 in 1 line
+      including cake 0 in 1 line
+    dropped 0 in 2 lines
+      including cola 0 in 1 line
+      including gum 0 in 1 line
+    after 10, change -1
     """
 }
 
