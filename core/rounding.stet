@@ -180,6 +180,16 @@ pub fn Heading.row(self, amount: Amount) -> Amount {
     result == amount
   }
 
+  // A row is never on the wrong side of its total.
+  claim if @unit is not none and amount <= @exact { result <= @printed }
+  claim if @unit is not none and amount >= @exact { result >= @printed }
+
+  // It's the nearest number unless that's on the wrong side, and then it's the total's.
+  claim if @unit is some(unit) and nearest(amount, unit) returns near {
+    passes = (amount <= @exact and near > @printed) or (amount >= @exact and near < @printed)
+    result == if passes { @printed } else { near }
+  }
+
   unit = @unit else return amount
   if amount == @exact { @printed } else { nearest(amount, unit) }
 }

@@ -110,11 +110,17 @@ fn cost(way: [Int], readings: [Reading], unit: Int) -> (Int, i128) {
   (moved, distance)
 }
 
+// A row has to be on the right side of its total, and is otherwise the nearest number.
 fn expect_rows(rows: [Reading], heading: Reading, unit: Int) {
   for row in rows {
-    expect allowed(row.exact, unit).has(row.printed)
-    expect row.printed
-      == if row.exact == heading.exact { heading.printed } else { nearest(row.exact, unit) }
+    numbers = allowed(row.exact, unit).filter(number => {
+      (row.exact > heading.exact or number <= heading.printed)
+        and (row.exact < heading.exact or number >= heading.printed)
+    })
+
+    expect numbers.has(row.printed)
+    near = nearest(row.exact, unit)
+    expect row.printed == if numbers.has(near) { near } else { heading.printed }
   }
 }
 
