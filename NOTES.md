@@ -18,6 +18,7 @@
 12. A bridge's like-for-like part is exactly the summary of the continuing lines alone. Adding, removing or changing a new, dropped or idle line never alters it, or how it prints in a unit.
 13. Every printed amount is less than one unit from the exact amount.
 14. A unit affects only that text. The values that I can read stay exact, and so does a report that's printed without a unit.
+15. No statement or group prints on the wrong side of its total, which is the explained change or its side's change. Counting signs, one whose exact amount is at or below the total's never prints above it, and one at or above never prints below.
 
 ## Other rules that a user would notice
 - The error is the sum of the leaves' absolute misses.
@@ -41,5 +42,6 @@
   - Keep those that leave the most of the two totals at their nearest.
   - Keep those that round the fewest of the five the other way, and then those that are closest to the exact amounts in all.
   - In a tie, the total before is the last to move, and the new is the last but one.
-- A statement or a group whose amount is exactly the explained change, or its side's change, prints as that does. An error that would print as less than the magnitude of the unexplained change is rounded up.
+- In a unit, a statement or a group gets its nearest number, unless that would break rule 15, and then it prints as its total does.
+- An error that would print as less than the magnitude of the unexplained change is rounded up.
 - In a unit, commas and signs go by the number that's printed, and a row whose amount prints as 0 stays.

@@ -176,6 +176,7 @@ For `text_in_units`, only the rounding is proved, in core/rounding.stet. That it
 - A bridge's totals before and after, its new and dropped, and its whole change are the nearest numbers, unless they then wouldn't add up.
 - None of those five is more than three quarters of a unit off, unless every way to add up has one that's at least as far off. None is ever more than seven eighths off.
 - No other way to add up that's within three quarters of a unit, or whose farthest amount is at least as close, leaves more of the two totals at their nearest.
+- No statement or group is on the wrong side of its total. It gets its nearest number unless that would be, and then it gets the total's.
 
 The proofs assume the claims of Stet's standard library, such as that a sort sorts. They cover that rounding and the values in a `Summary` or a `Bridge`. They say nothing about printed text, or about a call that panics.
 
@@ -183,7 +184,7 @@ The proofs assume the claims of Stet's standard library, such as that a sort sor
 
 - That valid input never panics. Arithmetic, indexes, the size that's passed to `best` and the unit are checked as the code runs. Tests try figures that reach the limit, the most extreme factors, the longest paths and 1,000 nested statements.
 - The printed text, including that no control character in a name gets through, and that a name such as "everything" or "beer / wine" can't pass for another place.
-- That a text in a unit differs only in its amounts, which amounts are rounded the other way, that statements and groups otherwise get the nearest number, and that new and dropped lines don't alter the like-for-like rows. The text is read back and compared with a slow, plain model.
+- That a text in a unit differs only in its amounts, which amounts are rounded the other way where the rules above leave a choice, and that new and dropped lines don't alter the like-for-like rows. The text is read back and compared with a slow, plain model.
 - Which reason and path a refusal gives, and that a bridge's are the same as its summary's.
 - How ties are broken, among summaries and among misses, and that the order of the leaves doesn't affect that.
 - The exact list of `default_factors`, its order, and that `Summaries.new` and bridges use it too.

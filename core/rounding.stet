@@ -170,7 +170,7 @@ fn is_moved(printed: Amount, exact: Amount, unit: Unit) -> Bool {
 // A total that has rows of its own: what's explained, or the change on one side of a bridge.
 pub data Heading { exact: Amount, printed: Amount, unit: Unit? }
 
-// The number for one of those rows. A row that repeats the total has to print as it does.
+// The number for one of those rows. It can't pass the total, which may have been moved.
 pub fn Heading.row(self, amount: Amount) -> Amount {
   claim if @unit is some(unit) {
     if is_within_one(@printed.units, @exact.units, unit) {
@@ -191,7 +191,9 @@ pub fn Heading.row(self, amount: Amount) -> Amount {
   }
 
   unit = @unit else return amount
-  if amount == @exact { @printed } else { nearest(amount, unit) }
+  if amount == @exact { return @printed }
+  near = nearest(amount, unit)
+  if amount < @exact { min(near, @printed) } else { max(near, @printed) }
 }
 
 // The nearest whole number of units, with a half going away from zero.
