@@ -1,6 +1,6 @@
 // Names come from the caller's data, so no text that's printed may pass on a character that could
 // start a line, or move a terminal's cursor, and no name may pass for another place.
-import branches { Leaf, summarize }
+import branches { Leaf, bridge, summarize }
 
 // A line break, a return, a tab, an escape, a delete, a next-line and a change of direction.
 const controls = ["\n", "\r", "\t", "\u{1b}", "\u{7f}", "\u{85}", "\u{202e}"]
@@ -34,6 +34,28 @@ test "a name can't pass for the whole hierarchy, for a path or for nothing" {
     "everything" down 50% (-50)
     change +10: explained +10, unexplained 0, error 0
     """
+}
+
+test "a name with no-break spaces around a slash can't pass for a path" {
+  leaves = [leaf(["beer\u{a0}/\u{a0}wine"], 100, 50), leaf(["beer", "wine"], 100, 200)]
+  expect "{summarize(leaves, 2)}" == """
+    beer / wine up 100% (+100)
+    "beer\u{a0}/\u{a0}wine" down 50% (-50)
+    change +50: explained +50, unexplained 0, error 0
+    """
+}
+
+// Checks how a name prints in a statement, a miss and a group.
+fn expect_printed(name: Str, printed: Str) {
+  story = summarize([leaf([name], 100, 201)], 1, [2])
+  expect "{story.statements[0]}" == "{printed} up 100%"
+  expect "{story.misses[0]}" == "{printed} +1"
+  expect "{bridge([leaf([name], 0, 5)], 1).new.groups[0]}" == "{printed} +5 in 1 line"
+}
+
+test "a slash is quoted only as a word of its own, whatever the spaces" {
+  for name in ["beer\u{3000}/\u{202f}wine", "/\u{a0}wine"] { expect_printed(name, "\"{name}\"") }
+  for name in ["beer\u{a0}/wine", "red\u{a0}wine"] { expect_printed(name, name) }
 }
 
 // Every name of up to three of these pieces, which are all that a printed place is made of.
