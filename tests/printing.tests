@@ -89,6 +89,26 @@ test "no two paths read the same, in a statement or in a miss" {
   }
 }
 
+fn all_chars() -> List<Char> {
+  List.filled_by(0x110000, code => Char.of(u32(code))).filter_map(each => each)
+}
+
+fn statement_about(name: Str) -> Text {
+  "{summarize([leaf([name], 100, 200)], 1, [2]).statements[0]}"
+}
+
+// A reader can't tell one kind of space from another, so the test above has to hold for them all.
+test "a name prints the same way with any kind of space" {
+  for space in all_chars().filter(c => c.is_space() and not c.is_unsafe_to_print()) {
+    pieces = ["", "a", " ", "{space}", "/"].map(piece => Text(piece))
+    halves = pieces.flat_map(a => pieces.map(b => "{a}{b}"))
+    for name in halves.flat_map(a => halves.map(b => "{a}{b}")) {
+      expect statement_about(name).replace("{space}", " ")
+        == statement_about(name.replace("{space}", " "))
+    }
+  }
+}
+
 fn refusal(leaves: [Leaf]) -> Text {
   _ = summarize(leaves, 1) catch e { return "{e}" }
   panic("the leaves weren't refused")
