@@ -183,7 +183,7 @@ The proofs assume the claims of Stet's standard library, such as that a sort sor
 ## What's only tested
 
 - That valid input never panics. Arithmetic, indexes, the size that's passed to `best` and the unit are checked as the code runs. Tests try figures that reach the limit, the most extreme factors, the longest paths and 1,000 nested statements.
-- The printed text, including that no control character in a name gets through, and that a name such as "everything" or "beer / wine" can't pass for another place.
+- The printed text, including that no control character in a name gets through, and that a name such as "everything" or "beer / wine" can't pass for another place, whatever kind of spaces it has.
 - That a text in a unit differs only in its amounts, which amounts are rounded the other way where the rules above leave a choice, and that new and dropped lines don't alter the like-for-like rows. The text is read back and compared with a slow, plain model.
 - Which reason and path a refusal gives, and that a bridge's are the same as its summary's.
 - How ties are broken, among summaries and among misses, and that the order of the leaves doesn't affect that.

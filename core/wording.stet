@@ -25,7 +25,7 @@ fn could_be_misread(name: Str) -> Bool {
   name.is_empty()
     or name != unicode.trim(name)
     or name.equals_no_case_ascii(root_name)
-    or " {name} ".contains(separator)  // A slash at either end could join the real separator.
+    or unicode.words(name).has("/")  // A slash at either end could join the real separator.
     or name.starts_with("\"")
 }
 
