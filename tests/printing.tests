@@ -122,6 +122,27 @@ test "a control character is replaced in a refusal" {
     == "[\"tea\u{fffd}\"] is a leaf, but has other leaves below it"
 }
 
+test "a byte-order mark doesn't make two branches print alike" {
+  leaves = [leaf(["\u{feff}drinks", "tea"], 100, 50), leaf(["drinks", "tea"], 100, 200)]
+  story = summarize(leaves, 2)
+  expect "{story}" == """
+    drinks / tea up 100% (+100)
+    \u{fffd}drinks / tea down 50% (-50)
+    change +50: explained +50, unexplained 0, error 0
+    """
+  expect story.statements[1].path == ["\u{feff}drinks", "tea"]
+}
+
+test "an invisible character is shown, but a joiner stays" {
+  expect_printed("everything\u{200b}", "everything\u{fffd}")
+  expect_printed("a\u{200d}b", "a\u{200d}b")
+}
+
+test "an invisible character is shown in a refusal" {
+  tea = leaf(["\u{feff}tea"], 1, 1)
+  expect refusal([tea, tea]) == "two leaves have the path [\"\u{fffd}tea\"]"
+}
+
 test "a refusal for size gives the limit" {
   expect refusal([leaf(List.filled(1_001, Text("a")), 1, 1)])
     == "a path has 1001 names, and the limit is 1000"
