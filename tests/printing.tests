@@ -143,6 +143,41 @@ test "an invisible character is shown in a refusal" {
   expect refusal([tea, tea]) == "two leaves have the path [\"\u{fffd}tea\"]"
 }
 
+// Every kind of text that has a name in it.
+fn texts_about(name: Str) -> List<Text> {
+  twice = [leaf([name], 1, 1), leaf([name], 1, 1)]
+  story = summarize([leaf([name], 100, 201)], 1, [2])
+  report =
+    bridge([leaf([name, "a"], 1, 2), leaf([name, "b"], 0, 1), leaf([name, "c"], 1, 0)], 1, [2])
+  [
+    "{story}",
+    story.text_in_units(10),
+    "{story.statements[0]}",
+    "{story.misses[0]}",
+    "{report}",
+    report.text_in_units(10),
+    "{report.new.groups[0]}",
+    refusal(twice),
+    refusal([leaf([name], 1, 1), leaf([name, "a"], 1, 1)]),
+  ]
+}
+
+test "in every text, just the control and the invisible characters are replaced" {
+  invisible: List<Char> = ['\u{feff}', '\u{200b}', '\u{2060}', '\u{ad}']
+  plain = texts_about("NAME")
+
+  // A quote or a backslash is escaped in a refusal.
+  for chars in all_chars().filter(c => c is not '"' | '\\').chunks(200) {
+    var name = "<", shown = "<"
+    for c in chars {
+      name.push_char(c)
+      shown.push_char(if c.is_unsafe_to_print() or invisible.has(c) { '\u{fffd}' } else { c })
+    }
+
+    expect texts_about("{name}>") == plain.map(text => text.replace("NAME", "{shown}>"))
+  }
+}
+
 test "a refusal for size gives the limit" {
   expect refusal([leaf(List.filled(1_001, Text("a")), 1, 1)])
     == "a path has 1001 names, and the limit is 1000"
