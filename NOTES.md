@@ -29,7 +29,7 @@
 - Statements are listed in order of path, and so are misses of equal magnitude. A leaf that's predicted exactly isn't a miss.
 - A factor may be negative, for figures that changed sign. With no factors or no leaves, the summary has no statements.
 - A single leaf may have an empty path, and is then the whole hierarchy.
-- In printed text, including a refusal's, a control character or a direction mark in a name is replaced with U+FFFD.
+- In printed text, including a refusal's, a control character or a direction mark in a name is replaced with U+FFFD. So are the invisible U+FEFF, U+200B, U+2060 and U+00AD, but not the joiners U+200C and U+200D.
 - In a printed statement or miss, a name is put in double quotes if it could be misread: if it's empty or "everything" in any case, begins with a quote, begins or ends with a space, or has a slash as a word of its own. A quote inside it is then doubled. Any of Unicode's spaces counts as one, such as a no-break space.
 - A bridge is refused exactly when a summary of all the same leaves is, with the same reason and path. So an idle line can get it refused, though it makes no other difference.
 - Lines that cancel to 0 are still a group. Groups whose changes have equal magnitude are listed in order of path.

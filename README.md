@@ -131,6 +131,8 @@ Figures are whole numbers in any one unit, such as cents, and may be negative. A
 
 There are 86 `default_factors`, in rising order: 0 to 0.7 in steps of 0.05, 0.75 to 1.25 in steps of 0.01, 1.3 to 2 in steps of 0.05, and then 2.5, 3, 4, 5 and 10. Of two that fit equally well, the smaller wins. A change of half a percent or less needs factors of your own. To pass them, write `summarize(sales, 3, [0.995, 1, 1.005])`, and only those are used. Include 1 if an exception may say "unchanged".
 
+Names are compared exactly. **Names that only look alike, such as two Unicode spellings of "café", are different names and may print alike.** In printed text, a control character is shown as U+FFFD, and so are four invisible ones: a byte-order mark (U+FEFF), a zero-width space (U+200B), a word joiner (U+2060) and a soft hyphen (U+00AD). The paths that you read keep them.
+
 A search fails with `InvalidLeaves` if two leaves have the same path, a leaf has others below it, a path has over 1,000 names, or the magnitudes of all the figures add up to over 400 trillion. For a bridge, that covers lines of every kind.
 
 Time grows with nodes × factors × statements. With the default factors and five statements, 4,000 leaves take about 20 ms, and a million take about 5 s and 510 MB. Allowing 4,000 statements about 4,000 leaves takes up to about 4 s and 130 MB. Each call of `best` adds about a tenth of the search's time, and more if exceptions nest deeply: 1,000 of them, each inside the last, take about 8 s.
@@ -183,7 +185,7 @@ The proofs assume the claims of Stet's standard library, such as that a sort sor
 ## What's only tested
 
 - That valid input never panics. Arithmetic, indexes, the size that's passed to `best` and the unit are checked as the code runs. Tests try figures that reach the limit, the most extreme factors, the longest paths and 1,000 nested statements.
-- The printed text, including that no control character in a name gets through, and that a name such as "everything" or "beer / wine" can't pass for another place, whatever kind of spaces it has.
+- The printed text, including that no control character in a name gets through, nor any of the four invisible ones under Calls, and that a name such as "everything" or "beer / wine" can't pass for another place, whatever kind of spaces it has.
 - That a text in a unit differs only in its amounts, which amounts are rounded the other way where the rules above leave a choice, and that new and dropped lines don't alter the like-for-like rows. The text is read back and compared with a slow, plain model.
 - Which reason and path a refusal gives, and that a bridge's are the same as its summary's.
 - How ties are broken, among summaries and among misses, and that the order of the leaves doesn't affect that.

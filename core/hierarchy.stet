@@ -1,5 +1,5 @@
 // Checks a flat list of leaves, and arranges it as a tree.
-import printf
+import ./characters
 
 part hierarchy_proofs
 
@@ -33,7 +33,7 @@ InvalidLeaves is Shown {
 }
 
 // Printing a list escapes some control characters, but passes others on.
-fn printable(path: [Text]) -> List<Text> { path.map(name => printf.replace_control_chars(name)) }
+fn printable(path: [Text]) -> List<Text> { path.map(name => characters.visible(name)) }
 
 // A node's figures are its own and not its children's, so a branch's are both 0. The children are
 // in order of name.

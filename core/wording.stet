@@ -1,6 +1,6 @@
 // The English for the parts of a summary or a bridge.
-import printf
 import unicode
+import ./characters
 import ./plan { Factor, unchanged }
 import ./rounding { Balance }
 import ./totals { Amount }
@@ -14,9 +14,8 @@ pub fn place(path: [Text]) -> Text {
   if path.is_empty() { root_name } else { path.map(name => printed_name(name)).join(separator) }
 }
 
-// Control characters are replaced, so that a line break in a name can't pass for a statement.
 fn printed_name(name: Str) -> Text {
-  safe = printf.replace_control_chars(name)
+  safe = characters.visible(name)
   if could_be_misread(safe) { "\"{safe.replace("\"", "\"\"")}\"" } else { safe }
 }
 
@@ -25,7 +24,8 @@ fn could_be_misread(name: Str) -> Bool {
   name.is_empty()
     or name != unicode.trim(name)
     or name.equals_no_case_ascii(root_name)
-    or unicode.words(name).has("/")  // A slash at either end could join the real separator.
+    // A slash at either end could join the real separator.
+    or (name.has('/') and unicode.words(name).has("/"))
     or name.starts_with("\"")
 }
 
