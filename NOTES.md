@@ -1,8 +1,5 @@
 # Notes
 
-## Open question
-- Is it right that a report in a unit still has to add up, as rules 4 and 10 say? The nearest numbers sometimes don't: +160.5 explained and +0.5 unexplained would print as +161 and +1, for a change of +161. I kept the rules, so on just those reports some amount is rounded the other way. No rule says that statements add up to what's explained, or groups to their side, so those rows aren't moved to make them. Should they be?
-
 ## Rules that must always hold
 1. A summary never has more statements than I allowed, counting its exceptions, and uses only my candidate factors.
 2. No other summary of that size, with those factors, fits better.

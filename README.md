@@ -101,7 +101,11 @@ after 4,058, change +1,458
 
 The text doesn't name the unit, and the values that you read stay exact, so this bridge's `after` is still 4,058,140.
 
-Each amount is normally the nearest whole number, with a half going away from zero. **If the totals then wouldn't add up, an amount is rounded the other way,** and is still less than one unit off. So in a unit of 1, +160.5 explained and +0.5 unexplained print as +161 and 0, for a change of +161. A bridge still walks from its total before to its total after, and its like-for-like part prints the same numbers as that summary would alone. Statements and groups aren't moved to add up, so their sum may differ a little from the total that they belong to.
+Each amount is normally the nearest whole number, with a half going away from zero. **If the totals then wouldn't add up, an amount is rounded the other way,** and is still less than one unit off. So in a unit of 1, +160.5 explained and +0.5 unexplained print as +161 and 0, for a change of +161. A bridge still walks from its total before to its total after, and its like-for-like part prints the same numbers as that summary would alone.
+
+To add up, a bridge keeps every amount within three quarters of a unit if it can, and then leaves its two totals at their nearest if it can. **A total before or after can still be 1 away from its nearest number,** and so differ from the same total in another report. In thousands, one line that goes from 10,400 to 10,600 prints as "before 10" and "after 10", since its change is 0.
+
+A statement belongs to what's explained, and a group to the new or the dropped. Each gets its nearest number, unless that would pass the printed total, and then it prints as that total does. They aren't moved to add up, so **many small rows can sum to several units away from their total.** In thousands, ten statements of +400 each print as 0, though what's explained is +4.
 
 ## Calls
 

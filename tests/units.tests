@@ -86,6 +86,13 @@ test "statements aren't moved to add up to what's explained" {
     """
 }
 
+test "many small statements can sum to several units away from what's explained" {
+  leaves = List.filled_by(10, i => leaf("line{i}", 400, 800)) + [leaf("soap", 9_000, 9_000)]
+  rows = summarize(leaves, 10, [2]).text_in_units(1_000)
+  expect rows.count("up 100% (0)") == 10
+  expect rows.ends_with("change +4: explained +4, unexplained 0, error 0")
+}
+
 test "a statement doesn't print as more than what's explained" {
   leaves = [leaf("bread", 1_000, 1_550), leaf("soap", 100, 120), leaf("tea", 0, 700)]
   expect summarize(leaves, 2).text_in_units(1_000) == """
