@@ -112,7 +112,6 @@ fn close_walks(exact: Walk, unit: Unit) -> List<Walk> {
     if is_rounded_walk(other, exact, unit) { close.has(other) }
   } by {
     no_way_is_missed(other, candidates[choice_of(other, exact, unit)], exact, unit)
-    prove candidates.has(other)
   }
 
   close
