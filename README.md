@@ -180,9 +180,9 @@ For `text_in_units`, only the rounding is proved, in core/rounding.stet. That it
 - A bridge's total before, plus the explained, the unexplained, the new and the dropped, is its total after. Its change is the difference between those two totals.
 - A summary's explained, unexplained and error are the nearest numbers, unless the first two then wouldn't add up to its change.
 - A bridge's totals before and after, its new and dropped, and its whole change are the nearest numbers, unless they then wouldn't add up.
-- None of those five is more than three quarters of a unit off, unless every way to add up has one that's at least as far off. None is ever more than seven eighths off.
-- No other way to add up that's within three quarters of a unit, or whose farthest amount is at least as close, leaves more of the two totals at their nearest.
-- No statement or group is on the wrong side of its total. It gets its nearest number unless that would be, and then it gets the total's.
+- None of those five is more than three quarters of a unit off, unless every way to add up with that like-for-like change has one that's at least as far off. None is ever more than seven eighths off.
+- No other such way that's within three quarters of a unit, or whose farthest amount is at least as close, leaves more of the two totals at their nearest.
+- Counting signs, a statement or a group whose exact amount is at or below its total's never gets a number above that total's, and one at or above never gets one below. It gets its nearest number unless that would break this rule, and then it gets the total's.
 
 The proofs assume the claims of Stet's standard library, such as that a sort sorts. They cover that rounding and the values in a `Summary` or a `Bridge`. They say nothing about printed text, or about a call that panics.
 

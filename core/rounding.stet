@@ -73,6 +73,7 @@ pub fn walk(exact: Walk, wanted: Unit?) -> Walk {
     }
   }
 
+  // Otherwise, staying close comes first, and then keeping the totals that readers know.
   claim if wanted is some(unit) { is_close_enough(result, exact, unit) }
   claim if wanted is some(unit) { spares_totals(result, exact, unit) }
 
@@ -84,10 +85,10 @@ pub fn walk(exact: Walk, wanted: Unit?) -> Walk {
   near = candidate(exact, unit, 0)
   adds_up =
     near.change() == nearest(exact.change(), unit) and near.after() == nearest(exact.after(), unit)
-  if adds_up { near } else { least_moved(exact, unit) }
+  if adds_up { near } else { best_walk(exact, unit) }
 }
 
-fn least_moved(exact: Walk, unit: Unit) -> Walk {
+fn best_walk(exact: Walk, unit: Unit) -> Walk {
   claim is_rounded_walk(result, exact, unit) and is_close_enough(result, exact, unit)
   claim spares_totals(result, exact, unit) and farthest(result, exact, unit) <= unit * 8_750
 
