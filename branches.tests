@@ -1,14 +1,4 @@
-fn leaf(path: Str, before: Int, after: Int) -> Leaf {
-  Leaf { path: path.words().map(word => Text(word)), before, after }
-}
-
-const shop = [
-  leaf("food bread", 1_000, 1_103),
-  leaf("drinks coffee", 400, 200),
-  leaf("drinks juice", 200, 95),
-  leaf("drinks tea", 100, 100),
-  leaf("soap", 600, 660),
-]
+import ./tests/helpers { leaf, shop }
 
 test "everything is up a tenth, except drinks down by half, except tea unchanged" {
   story = summarize(shop, 3)

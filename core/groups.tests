@@ -1,8 +1,5 @@
 import ./hierarchy { Leaf, build }
-
-fn leaf(path: Str, before: Int, after: Int) -> Leaf {
-  Leaf { path: path.words().map(word => Text(word)), before, after }
-}
+import /tests/helpers { leaf }
 
 fn outline(leaves: [Leaf], kind: Kind) -> List<Text> {
   side_of(build(leaves), kind, 9, proof_only(leaves)).groups

@@ -1,6 +1,4 @@
-fn leaf(path: Str, before: Int = 1, after: Int = 1) -> Leaf {
-  Leaf { path: path.words().map(word => Text(word)), before, after }
-}
+import /tests/helpers { leaf }
 
 fn outline(node: Node) -> Text {
   if node.children.is_empty() { return "{node.name}:{node.before}>{node.after}" }

@@ -1,8 +1,5 @@
 import ./hierarchy { Leaf, build }
-
-fn leaf(path: Str, before: Int, after: Int) -> Leaf {
-  Leaf { path: path.words().map(word => Text(word)), before, after }
-}
+import /tests/helpers { leaf }
 
 fn continuing_part(leaves: [Leaf]) -> Node {
   var root = build(leaves)

@@ -1,6 +1,7 @@
 // A bridge may take up to half as long again as a summary of the same leaves. Both are timed here,
 // so a slow machine doesn't matter.
 import branches { Factor, Leaf }
+import ./paths { down }
 
 // With just one factor, the search is too quick to hide the time that a bridge adds.
 const factors: List<Factor> = [0]
@@ -45,8 +46,6 @@ fn check_each_mix(shape: Str, paths: [List<Text>]) {
     }
   }))
 }
-
-fn down(levels: Size) -> List<Text> { List.filled(levels, Text("down")) }
 
 fn main() {
   check_each_mix("a million lines", List.filled_by(1_000_000, i => [Text("line {i}")]))

@@ -1,6 +1,7 @@
 // Reading five statements out of a search has to take less time than the search, which tries all
 // 46 factors at every node. Both are timed here, so a slow machine doesn't matter.
 import branches { Factor, Leaf, Summaries }
+import ./paths { down }
 
 // These aren't the defaults, since each factor that's added there would let `best` take longer.
 const factors: List<Factor> =
@@ -26,8 +27,6 @@ fn check(shape: Str, paths: [List<Text>]) {
     panic("{shape}: the search took {searching}, and `best` {reading}")
   }
 }
-
-fn down(levels: Size) -> List<Text> { List.filled(levels, Text("down")) }
 
 // Makes about 50,000 nodes. The paths go down a shared trunk, and then part into separate twigs.
 // With `is_leafy`, each level of the trunk has a leaf too, so that it's no mere chain.

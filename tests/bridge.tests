@@ -1,23 +1,5 @@
 import branches { Amount, Bridges, Group, Leaf, Tally, bridge, summarize }
-
-fn leaf(path: Str, before: Int, after: Int) -> Leaf {
-  Leaf { path: path.words().map(word => Text(word)), before, after }
-}
-
-const shop: List<Leaf> = [
-  leaf("food bread", 1_000, 1_103),
-  leaf("drinks coffee", 400, 200),
-  leaf("drinks juice", 200, 95),
-  leaf("drinks tea", 100, 100),
-  leaf("soap", 600, 660),
-]
-
-const changed_shop = shop + [
-  leaf("online books", 0, 500),
-  leaf("online music", 0, 300),
-  leaf("food cake", 0, 100),
-  leaf("drinks cola", 300, 0),
-]
+import ./helpers { changed_shop, leaf, shop }
 
 test "the like-for-like part is the summary of the continuing lines alone" {
   story = bridge(changed_shop, 3).like_for_like

@@ -1,7 +1,6 @@
 // What the default factors can tell, and what needs factors of the caller's own.
 import branches { Leaf, Summaries, summarize }
-
-fn leaf(path: [Text], before: Int, after: Int) -> Leaf { Leaf { path, before, after } }
+import ./helpers { leaf }
 
 // Prints the summary, which has to be the same from both kinds of search.
 fn story(leaves: [Leaf], size: Size) -> Text {
@@ -12,10 +11,10 @@ fn story(leaves: [Leaf], size: Size) -> Text {
 
 test "everything is up 3%, except drinks down 2%" {
   leaves = [
-    leaf(["food", "bread"], 1_000, 1_030),
-    leaf(["drinks", "coffee"], 400, 392),
-    leaf(["drinks", "tea"], 100, 98),
-    leaf(["soap"], 600, 618),
+    leaf("food bread", 1_000, 1_030),
+    leaf("drinks coffee", 400, 392),
+    leaf("drinks tea", 100, 98),
+    leaf("soap", 600, 618),
   ]
 
   expect story(leaves, 3) == """
@@ -26,11 +25,7 @@ test "everything is up 3%, except drinks down 2%" {
 }
 
 test "a rise of 2% everywhere takes one statement" {
-  leaves = [
-    leaf(["food", "bread"], 1_000, 1_020),
-    leaf(["drinks", "tea"], 500, 510),
-    leaf(["soap"], 600, 612),
-  ]
+  leaves = [leaf("food bread", 1_000, 1_020), leaf("drinks tea", 500, 510), leaf("soap", 600, 612)]
 
   expect story(leaves, 3) == """
     everything up 2% (+42)
@@ -40,10 +35,10 @@ test "a rise of 2% everywhere takes one statement" {
 
 test "the steps of 1% end at 25% each way" {
   leaves = [
-    leaf(["a"], 1_000, 1_240),
-    leaf(["b"], 1_000, 1_270),
-    leaf(["c"], 1_000, 760),
-    leaf(["d"], 1_000, 730),
+    leaf("a", 1_000, 1_240),
+    leaf("b", 1_000, 1_270),
+    leaf("c", 1_000, 760),
+    leaf("d", 1_000, 730),
   ]
 
   expect story(leaves, 4) == """
@@ -56,42 +51,41 @@ test "the steps of 1% end at 25% each way" {
 }
 
 test "the smaller of two default factors wins a tie" {
-  expect story([leaf(["tea"], 1_000, 1_015)], 1) == """
+  expect story([leaf("tea", 1_000, 1_015)], 1) == """
     tea up 1% (+10)
     change +15: explained +10, unexplained +5, error 5
     """
 
-  expect story([leaf(["tea"], 1_000, 985)], 1) == """
+  expect story([leaf("tea", 1_000, 985)], 1) == """
     tea down 2% (-20)
     change -15: explained -20, unexplained +5, error 5
     """
 }
 
 test "no default factor beats saying nothing about half a percent" {
-  expect story([leaf(["tea"], 1_000, 1_005)], 1)
-    == "change +5: explained 0, unexplained +5, error 5"
-  expect story([leaf(["tea"], 1_000, 995)], 1) == "change -5: explained 0, unexplained -5, error 5"
+  expect story([leaf("tea", 1_000, 1_005)], 1) == "change +5: explained 0, unexplained +5, error 5"
+  expect story([leaf("tea", 1_000, 995)], 1) == "change -5: explained 0, unexplained -5, error 5"
 }
 
 test "a loss that grows is up, and its amount is negative" {
-  expect story([leaf(["returns"], -100, -103)], 1) == """
+  expect story([leaf("returns", -100, -103)], 1) == """
     returns up 3% (-3)
     change -3: explained -3, unexplained 0, error 0
     """
 
-  expect story([leaf(["returns"], -100, -200)], 1) == """
+  expect story([leaf("returns", -100, -200)], 1) == """
     returns up 100% (-100)
     change -100: explained -100, unexplained 0, error 0
     """
 }
 
 test "a figure that started at 0 is a miss, even if it's the whole change" {
-  summary = summarize([leaf(["soap"], 600, 600), leaf(["tea"], 0, 100)], 2)
+  summary = summarize([leaf("soap", 600, 600), leaf("tea", 0, 100)], 2)
   expect summary.size == 0 and summary.misses.map(miss => "{miss}") == ["tea +100"]
 }
 
 test "factors that are passed are the only ones used" {
-  leaves = [leaf(["tea"], 1_000, 1_020)]
+  leaves = [leaf("tea", 1_000, 1_020)]
   summary = summarize(leaves, 1, [0.5, 1, 1.1])
   expect "{summary}" == "change +20: explained 0, unexplained +20, error 20"
   expect Summaries.new(leaves, 1, [0.5, 1, 1.1]).best(1) == summary
@@ -99,8 +93,7 @@ test "factors that are passed are the only ones used" {
 
 test "the same whole percent everywhere is one statement, even with losses and zeros" {
   percent = each(-25..=25)
-  leaves =
-    List.filled_by(6, i => leaf(["{i % 2}", "{i}"], 100 * (i - 2), (100 + percent) * (i - 2)))
+  leaves = List.filled_by(6, i => leaf("{i % 2} {i}", 100 * (i - 2), (100 + percent) * (i - 2)))
   summary = summarize(leaves, each(1, 5))
   expect summary.totals.error == 0 and summary.size == Int(percent != 0)
 }

@@ -1,7 +1,6 @@
 import branches { Factor, Leaf, summarize }
+import ./helpers { Shares, leaves_at_the_limit, max_total }
 import ./model { expect_true_report }
-
-const max_total = 400_000_000_000_000
 
 test "the largest figures and the most extreme factors don't overflow" {
   factors = [Factor.units(Int.min_value()), Factor.units(Int.max_value()), -1, 0]
@@ -20,19 +19,13 @@ test "a figure of 1 can grow to the limit, and be explained exactly" {
   expect summarize(leaves, 1, [Factor(max_total - 1)]).totals.error == 0
 }
 
-type Shares = List<(i8, i8)> where 1 <= it.size <= 6
 type Units = List<Int> where it.size <= 3
 
 test "figures that reach the limit together are reported and printed, with any factors" (
   shares: Shares,
   units: Units,
 ) {
-  whole = shares.sum(((before, after)) => Int(before).abs() + Int(after).abs())
-  scale = max_total / max(whole, 1)
-  leaves = List.filled_by(shares.size, i => {
-    Leaf { path: ["{i % 2}", "{i}"], before: scale * shares[i].0, after: scale * shares[i].1 }
-  })
-
+  leaves = leaves_at_the_limit(shares, i => ["{i % 2}", "{i}"])
   factors = units.map(n => Factor.units(n)) + [-100, -1, 0, 1, 2, 100]
   story = summarize(leaves, each(1, 3), factors)
   expect_true_report(story, leaves, factors)

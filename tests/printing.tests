@@ -1,15 +1,14 @@
 // Names come from the caller's data, so no text that's printed may pass on a character that could
 // start a line, or move a terminal's cursor, and no name may pass for another place.
 import branches { Leaf, bridge, summarize }
+import ./helpers { leaf_at }
 
 // A line break, a return, a tab, an escape, a delete, a next-line and a change of direction.
 const controls = ["\n", "\r", "\t", "\u{1b}", "\u{7f}", "\u{85}", "\u{202e}"]
 
-fn leaf(path: [Text], before: Int, after: Int) -> Leaf { Leaf { path, before, after } }
-
 test "a control character is replaced in a summary, a statement and a miss" {
   control = controls[each(0..controls.size)]
-  story = summarize([leaf(["hot{control}drinks", "tea{control}"], 100, 201)], 1)
+  story = summarize([leaf_at(["hot{control}drinks", "tea{control}"], 100, 201)], 1)
   expect "{story.statements[0]}" == "hot\u{fffd}drinks / tea\u{fffd} up 100%"
   expect "{story.misses[0]}" == "hot\u{fffd}drinks / tea\u{fffd} +1"
   expect "{story}" == """
@@ -20,11 +19,11 @@ test "a control character is replaced in a summary, a statement and a miss" {
 
 test "a name can't pass for the whole hierarchy, for a path or for nothing" {
   leaves = [
-    leaf(["everything"], 100, 50),
-    leaf(["beer / wine"], 100, 50),
-    leaf(["beer", "wine"], 100, 200),
-    leaf([""], 100, 110),
-    leaf(["soap"], 9_000, 9_000),
+    leaf_at(["everything"], 100, 50),
+    leaf_at(["beer / wine"], 100, 50),
+    leaf_at(["beer", "wine"], 100, 200),
+    leaf_at([""], 100, 110),
+    leaf_at(["soap"], 9_000, 9_000),
   ]
 
   expect "{summarize(leaves, 4)}" == """
@@ -37,7 +36,7 @@ test "a name can't pass for the whole hierarchy, for a path or for nothing" {
 }
 
 test "a name with no-break spaces around a slash can't pass for a path" {
-  leaves = [leaf(["beer\u{a0}/\u{a0}wine"], 100, 50), leaf(["beer", "wine"], 100, 200)]
+  leaves = [leaf_at(["beer\u{a0}/\u{a0}wine"], 100, 50), leaf_at(["beer", "wine"], 100, 200)]
   expect "{summarize(leaves, 2)}" == """
     beer / wine up 100% (+100)
     "beer\u{a0}/\u{a0}wine" down 50% (-50)
@@ -47,10 +46,10 @@ test "a name with no-break spaces around a slash can't pass for a path" {
 
 // Checks how a name prints in a statement, a miss and a group.
 fn expect_printed(name: Str, printed: Str) {
-  story = summarize([leaf([name], 100, 201)], 1, [2])
+  story = summarize([leaf_at([name], 100, 201)], 1, [2])
   expect "{story.statements[0]}" == "{printed} up 100%"
   expect "{story.misses[0]}" == "{printed} +1"
-  expect "{bridge([leaf([name], 0, 5)], 1).new.groups[0]}" == "{printed} +5 in 1 line"
+  expect "{bridge([leaf_at([name], 0, 5)], 1).new.groups[0]}" == "{printed} +5 in 1 line"
 }
 
 test "a slash is quoted only as a word of its own, whatever the spaces" {
@@ -81,7 +80,7 @@ test "no two paths read the same, in a statement or in a miss" {
 
   var path_by_line = Map<Text, List<Text>>()
   for path in paths {
-    story = summarize([leaf(path, 100, 201)], 1, [2])
+    story = summarize([leaf_at(path, 100, 201)], 1, [2])
     for line in ["{story.statements[0]}", "{story.misses[0]}"] {
       // A reader takes leading spaces for indentation.
       expect path_by_line.get_or_insert(line.trim(), path) == path
@@ -94,7 +93,7 @@ fn all_chars() -> List<Char> {
 }
 
 fn statement_about(name: Str) -> Text {
-  "{summarize([leaf([name], 100, 200)], 1, [2]).statements[0]}"
+  "{summarize([leaf_at([name], 100, 200)], 1, [2]).statements[0]}"
 }
 
 // A reader can't tell one kind of space from another, so the test above has to hold for them all.
@@ -116,14 +115,14 @@ fn refusal(leaves: [Leaf]) -> Text {
 
 test "a control character is replaced in a refusal" {
   name = "tea{controls[each(0..controls.size)]}"
-  expect refusal([leaf([name], 1, 1), leaf([name], 1, 1)])
+  expect refusal([leaf_at([name], 1, 1), leaf_at([name], 1, 1)])
     == "two leaves have the path [\"tea\u{fffd}\"]"
-  expect refusal([leaf([name], 1, 1), leaf([name, "green"], 1, 1)])
+  expect refusal([leaf_at([name], 1, 1), leaf_at([name, "green"], 1, 1)])
     == "[\"tea\u{fffd}\"] is a leaf, but has other leaves below it"
 }
 
 test "a byte-order mark doesn't make two branches print alike" {
-  leaves = [leaf(["\u{feff}drinks", "tea"], 100, 50), leaf(["drinks", "tea"], 100, 200)]
+  leaves = [leaf_at(["\u{feff}drinks", "tea"], 100, 50), leaf_at(["drinks", "tea"], 100, 200)]
   story = summarize(leaves, 2)
   expect "{story}" == """
     drinks / tea up 100% (+100)
@@ -139,16 +138,19 @@ test "an invisible character is shown, but a joiner stays" {
 }
 
 test "an invisible character is shown in a refusal" {
-  tea = leaf(["\u{feff}tea"], 1, 1)
+  tea = leaf_at(["\u{feff}tea"], 1, 1)
   expect refusal([tea, tea]) == "two leaves have the path [\"\u{fffd}tea\"]"
 }
 
 // Every kind of text that has a name in it.
 fn texts_about(name: Str) -> List<Text> {
-  twice = [leaf([name], 1, 1), leaf([name], 1, 1)]
-  story = summarize([leaf([name], 100, 201)], 1, [2])
-  report =
-    bridge([leaf([name, "a"], 1, 2), leaf([name, "b"], 0, 1), leaf([name, "c"], 1, 0)], 1, [2])
+  twice = [leaf_at([name], 1, 1), leaf_at([name], 1, 1)]
+  story = summarize([leaf_at([name], 100, 201)], 1, [2])
+  report = bridge(
+    [leaf_at([name, "a"], 1, 2), leaf_at([name, "b"], 0, 1), leaf_at([name, "c"], 1, 0)],
+    1,
+    [2],
+  )
   [
     "{story}",
     story.text_in_units(10),
@@ -158,7 +160,7 @@ fn texts_about(name: Str) -> List<Text> {
     report.text_in_units(10),
     "{report.new.groups[0]}",
     refusal(twice),
-    refusal([leaf([name], 1, 1), leaf([name, "a"], 1, 1)]),
+    refusal([leaf_at([name], 1, 1), leaf_at([name, "a"], 1, 1)]),
   ]
 }
 
@@ -179,8 +181,8 @@ test "in every text, just the control and the invisible characters are replaced"
 }
 
 test "a refusal for size gives the limit" {
-  expect refusal([leaf(List.filled(1_001, Text("a")), 1, 1)])
+  expect refusal([leaf_at(List.filled(1_001, Text("a")), 1, 1)])
     == "a path has 1001 names, and the limit is 1000"
-  expect refusal([leaf(["a"], 400_000_000_000_000, 1)])
+  expect refusal([leaf_at(["a"], 400_000_000_000_000, 1)])
     == "the figures add up to more than 400000000000000, so use a larger unit"
 }

@@ -2,18 +2,7 @@
 import branches { Leaf, bridge, summarize }
 import sim
 import tasks
-
-fn leaf(path: Str, before: Int, after: Int) -> Leaf {
-  Leaf { path: path.words().map(word => Text(word)), before, after }
-}
-
-const shop: List<Leaf> = [
-  leaf("food bread", 1_000, 1_103),
-  leaf("drinks coffee", 400, 200),
-  leaf("drinks juice", 200, 95),
-  leaf("drinks tea", 100, 100),
-  leaf("soap", 600, 660),
-]
+import ./helpers { changed_shop, leaf, shop }
 
 test "a unit of 1 loses the decimals, but only from that text" {
   story = summarize([leaf("bread", 1_003, 1_103), leaf("soap", 604, 665)], 1)
@@ -155,14 +144,7 @@ test "a bridge keeps the rows whose amounts print as 0" {
 }
 
 test "a bridge that has only whole amounts is the same in a unit of 1" {
-  changes = [
-    leaf("online books", 0, 500),
-    leaf("online music", 0, 300),
-    leaf("food cake", 0, 100),
-    leaf("drinks cola", 300, 0),
-  ]
-
-  report = bridge(shop + changes, 3)
+  report = bridge(changed_shop, 3)
   expect report.text_in_units(1) == "{report}"
 }
 

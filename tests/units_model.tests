@@ -1,6 +1,7 @@
 // Reads the numbers back out of a report in a unit, and compares them with the exact report's.
 import branches { Amount, Factor, Leaf, bridge, summarize }
 import random
+import ./helpers { Shares, leaves_at_the_limit, max_total }
 
 // One amount, as the two texts give it. `label` is the word before it, and `exact` is in
 // ten-thousandths.
@@ -219,16 +220,8 @@ test "every walk in finer steps matches the model" {
   }
 }
 
-type Shares = List<(i8, i8)> where 1 <= it.size <= 6
-
 test "figures that reach the limit together print in any unit" (shares: Shares, any_unit: u32) {
-  max_total = 400_000_000_000_000
-  whole = shares.sum(((before, after)) => Int(before).abs() + Int(after).abs())
-  scale = max_total / max(whole, 1)
-  leaves = List.filled_by(shares.size, i => {
-    Leaf { path: path_for(i), before: scale * shares[i].0, after: scale * shares[i].1 }
-  })
-
+  leaves = leaves_at_the_limit(shares, path_for)
   for unit in [1, Int(any_unit) + 1, max_total / 3, max_total * 2, Int.max_value()] {
     expect_summary(leaves, 3, some_factors + [-100, 100], unit)
     expect_bridge(leaves, 3, some_factors + [-100, 100], unit)
