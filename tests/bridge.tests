@@ -1,3 +1,4 @@
+// Examples of a bridge: its values and its exact text.
 import branches { Amount, Bridges, Group, Leaf, Tally, bridge, summarize }
 import ./helpers { changed_shop, leaf, shop }
 

@@ -1,5 +1,5 @@
-// The leaves that several test files use.
-import branches { Leaf }
+// The leaves and helpers that several test files use.
+import branches { Leaf, summarize }
 
 // The path's names are separated by spaces, as in "drinks tea".
 pub fn leaf(path: Str, before: Int = 1, after: Int = 1) -> Leaf {
@@ -38,4 +38,10 @@ pub fn leaves_at_the_limit(shares: Shares, path_for: fn(Int) -> List<Text>) -> L
   whole = shares.sum(((before, after)) => Int(before).abs() + Int(after).abs())
   scale = max_total / max(whole, 1)
   List.filled_by(shares.size, i => leaf_at(path_for(i), scale * shares[i].0, scale * shares[i].1))
+}
+
+// Returns the text of the refusal that these leaves have to get.
+pub fn refusal(leaves: [Leaf]) -> Text {
+  _ = summarize(leaves, 1) catch e { return "{e}" }
+  panic("the leaves weren't refused")
 }

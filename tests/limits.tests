@@ -1,5 +1,6 @@
+// The largest figures, factors and paths, and the refusals beyond them.
 import branches { Factor, Leaf, summarize }
-import ./helpers { Shares, leaves_at_the_limit, max_total }
+import ./helpers { Shares, leaf_at, leaves_at_the_limit, max_total, refusal }
 import ./model { expect_true_report }
 
 test "the largest figures and the most extreme factors don't overflow" {
@@ -40,4 +41,11 @@ test "the largest change and the largest factors print exactly" {
   leaves = [Leaf { path: ["a"], before: 1, after: 1 - max_total }]
   expect "{summarize(leaves, 1, [Factor(1 - max_total)]).statements[0]}"
     == "a down 40,000,000,000,000,000%"
+}
+
+test "a refusal for size gives the limit" {
+  expect refusal([leaf_at(List.filled(1_001, Text("a")), 1, 1)])
+    == "a path has 1001 names, and the limit is 1000"
+  expect refusal([leaf_at(["a"], 400_000_000_000_000, 1)])
+    == "the figures add up to more than 400000000000000, so use a larger unit"
 }

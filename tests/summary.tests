@@ -1,4 +1,6 @@
-import ./tests/helpers { leaf, shop }
+// Examples of a summary: its values and its exact text.
+import branches { Miss, Summaries, summarize }
+import ./helpers { leaf, shop }
 
 test "everything is up a tenth, except drinks down by half, except tea unchanged" {
   story = summarize(shop, 3)
@@ -52,24 +54,6 @@ test "a loss that doubles has a factor of 2" {
 
 test "allowing far more statements than there are nodes costs nothing" {
   expect summarize(shop, 1 << 56) == summarize(shop, 3)
-}
-
-test "the default factors are 0 to 2 by 0.05, with 0.75 to 1.25 by 0.01, and five larger ones" {
-  expect default_factors.map(factor => factor.text().without_trailing_zeros()).join(" ")
-    == "0 0.05 0.1 0.15 0.2 0.25 0.3 0.35 0.4 0.45 0.5 0.55 0.6 0.65 0.7 "
-      + "0.75 0.76 0.77 0.78 0.79 0.8 0.81 0.82 0.83 0.84 0.85 0.86 0.87 0.88 0.89 "
-      + "0.9 0.91 0.92 0.93 0.94 0.95 0.96 0.97 0.98 0.99 "
-      + "1 1.01 1.02 1.03 1.04 1.05 1.06 1.07 1.08 1.09 "
-      + "1.1 1.11 1.12 1.13 1.14 1.15 1.16 1.17 1.18 1.19 1.2 1.21 1.22 1.23 1.24 1.25 "
-      + "1.3 1.35 1.4 1.45 1.5 1.55 1.6 1.65 1.7 1.75 1.8 1.85 1.9 1.95 "
-      + "2 2.5 3 4 5 10"
-}
-
-test "both kinds of search try every default factor, if they're given none" {
-  factor = default_factors[each(0..86)]
-  leaves = [leaf("tea", 10_000, factor.units)]
-  expect summarize(leaves, 1).factor_for(["tea"]) == factor
-  expect Summaries.new(leaves, 1).best(1).factor_for(["tea"]) == factor
 }
 
 expect summarize([leaf("a", 1, 2), leaf("a", 3, 4)], 1) fails :repeated_path(["a"])

@@ -1,7 +1,7 @@
 // Names come from the caller's data, so no text that's printed may pass on a character that could
 // start a line, or move a terminal's cursor, and no name may pass for another place.
-import branches { Leaf, bridge, summarize }
-import ./helpers { leaf_at }
+import branches { bridge, summarize }
+import ./helpers { leaf_at, refusal }
 
 // A line break, a return, a tab, an escape, a delete, a next-line and a change of direction.
 const controls = ["\n", "\r", "\t", "\u{1b}", "\u{7f}", "\u{85}", "\u{202e}"]
@@ -108,11 +108,6 @@ test "a name prints the same way with any kind of space" {
   }
 }
 
-fn refusal(leaves: [Leaf]) -> Text {
-  _ = summarize(leaves, 1) catch e { return "{e}" }
-  panic("the leaves weren't refused")
-}
-
 test "a control character is replaced in a refusal" {
   name = "tea{controls[each(0..controls.size)]}"
   expect refusal([leaf_at([name], 1, 1), leaf_at([name], 1, 1)])
@@ -178,11 +173,4 @@ test "in every text, just the control and the invisible characters are replaced"
 
     expect texts_about("{name}>") == plain.map(text => text.replace("NAME", "{shown}>"))
   }
-}
-
-test "a refusal for size gives the limit" {
-  expect refusal([leaf_at(List.filled(1_001, Text("a")), 1, 1)])
-    == "a path has 1001 names, and the limit is 1000"
-  expect refusal([leaf_at(["a"], 400_000_000_000_000, 1)])
-    == "the figures add up to more than 400000000000000, so use a larger unit"
 }
