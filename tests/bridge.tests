@@ -1,5 +1,7 @@
 // Examples of a bridge: its values and its exact text.
 import branches { Amount, Bridges, Group, Leaf, Tally, bridge, summarize }
+import sim
+import tasks
 import ./helpers { changed_shop, leaf, shop }
 
 test "the like-for-like part is the summary of the continuing lines alone" {
@@ -14,6 +16,13 @@ test "one search gives the bridge for each number of statements" {
   expect bridges.max_statements() == 5
   expect bridges.best(size) == bridge(changed_shop, size)
   expect bridges.best(size).like_for_like == summarize(shop, size)
+}
+
+test "a search gives no bridge above its limit, even if fewer statements were enough" {
+  sim.allow_panics(1)
+  bridges = Bridges.new([leaf("soap", 100, 110)], 2)
+  expect bridges.best(2).like_for_like.size == 1
+  expect tasks.isolated(() => bridges.best(3)) fails tasks.StopReport { reason: :panic, .. }
 }
 
 test "a bridge is refused just as its summary is, for a fault in any kind of line" {
@@ -112,6 +121,30 @@ test "a dropped line takes a statement in a summary, but not in a bridge" {
     """
 }
 
+test "a branch whose lines were all replaced is down 100% in a summary, but not in a bridge" {
+  leaves = [
+    leaf("drinks a", 100, 0),
+    leaf("drinks b", 100, 0),
+    leaf("drinks c", 0, 100),
+    leaf("drinks d", 0, 100),
+    leaf("soap", 100, 100),
+  ]
+
+  expect "{summarize(leaves, 1)}" == """
+    drinks down 100% (-200)
+    change 0: explained -200, unexplained +200, error 200
+    """
+  expect "{bridge(leaves, 1)}" == """
+    before 300
+    like for like 0: explained 0, unexplained 0, error 0
+    new +200 in 2 lines
+      including drinks +200 in 2 lines
+    dropped -200 in 2 lines
+      including drinks -200 in 2 lines
+    after 300, change 0
+    """
+}
+
 test "a group is named by the deepest path that's above all of its own lines" {
   leaves = [
     leaf("soap", 100, 100),
@@ -194,6 +227,15 @@ test "a bridge of no lines has only its totals" {
     before 0
     like for like 0: explained 0, unexplained 0, error 0
     after 0, change 0
+    """
+}
+
+test "a line with an empty path is everything" {
+  expect "{bridge([leaf("", 1_000, 1_100)], 1)}" == """
+    before 1,000
+    like for like +100: explained +100, unexplained 0, error 0
+      everything up 10% (+100)
+    after 1,100, change +100
     """
 }
 

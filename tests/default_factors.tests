@@ -97,6 +97,19 @@ test "a loss that grows is up, and its amount is negative" {
     """
 }
 
+test "a figure that changes sign is down 100%, unless it's given a negative factor" {
+  leaves = [leaf("shop", -1_000, 800)]
+  expect story(leaves, 1) == """
+    shop down 100% (+1,000)
+    change +1,800: explained +1,000, unexplained +800, error 800
+    """
+
+  expect "{summarize(leaves, 1, [-0.8, 1])}" == """
+    shop down 180% (+1,800)
+    change +1,800: explained +1,800, unexplained 0, error 0
+    """
+}
+
 test "a figure that started at 0 is a miss, even if it's the whole change" {
   summary = summarize([leaf("soap", 600, 600), leaf("tea", 0, 100)], 2)
   expect summary.size == 0 and summary.misses.map(miss => "{miss}") == ["tea +100"]

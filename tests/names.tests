@@ -127,6 +127,19 @@ test "a byte-order mark doesn't make two branches print alike" {
   expect story.statements[1].path == ["\u{feff}drinks", "tea"]
 }
 
+test "two spellings of a name are two lines, and each prints as it's spelled" {
+  leaves = [leaf_at(["caf\u{e9}"], 500, 0), leaf_at(["cafe\u{301}"], 0, 550)]
+  expect "{bridge(leaves, 1)}" == """
+    before 500
+    like for like 0: explained 0, unexplained 0, error 0
+    new +550 in 1 line
+      including cafe\u{301} +550 in 1 line
+    dropped -500 in 1 line
+      including caf\u{e9} -500 in 1 line
+    after 550, change +50
+    """
+}
+
 test "an invisible character is shown, but a joiner stays" {
   expect_printed("everything\u{200b}", "everything\u{fffd}")
   expect_printed("a\u{200d}b", "a\u{200d}b")

@@ -1,5 +1,7 @@
 // Examples of a summary: its values and its exact text.
 import branches { Miss, Summaries, summarize }
+import sim
+import tasks
 import ./helpers { leaf, shop }
 
 test "everything is up a tenth, except drinks down by half, except tea unchanged" {
@@ -41,6 +43,13 @@ test "one search gives the best summary of each size" {
   summaries = Summaries.new(shop, 5)
   expect List.filled_by(6, size => summaries.best(size).totals.error) == [468, 218, 58, 8, 8, 8]
   expect summaries.best(5).size == 3
+}
+
+test "a search gives no summary above its limit, even if fewer statements were enough" {
+  sim.allow_panics(1)
+  summaries = Summaries.new([leaf("soap", 100, 110)], 2)
+  expect summaries.best(2).size == 1
+  expect tasks.isolated(() => summaries.best(3)) fails tasks.StopReport { reason: :panic, .. }
 }
 
 test "there's nothing to say about no leaves" {

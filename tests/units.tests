@@ -91,6 +91,16 @@ test "a statement doesn't print as more than what's explained" {
     """
 }
 
+test "a statement that's above what's explained doesn't print below it" {
+  // What's explained is +450, which is rounded up, and bread is +470.
+  leaves = [leaf("bread", 4_700, 5_170), leaf("soap", 100, 80), leaf("tea", 0, 100)]
+  expect summarize(leaves, 2).text_in_units(1_000) == """
+    bread up 10% (+1)
+    soap down 20% (0)
+    change +1: explained +1, unexplained 0, error 0
+    """
+}
+
 test "a unit below 1 stops a summary" {
   sim.allow_panics(1)
   unit = each(0, -1_000, Int.min_value())
@@ -253,6 +263,20 @@ test "if no way stays within three quarters of a unit, the farthest amount is as
     dropped -1 in 1 line
       including cola -1 in 1 line
     after 19, change +2
+    """
+}
+
+test "an amount is seven eighths of a unit off if every way has one that is" {
+  // Two of the ways spare both totals. They tie, so the dropped moves.
+  leaves = [leaf("soap", 1_750, 2_250), leaf("cake", 0, 875), leaf("cola", 125, 0)]
+  expect bridge(leaves, 0).text_in_units(1_000) == """
+    before 2
+    like for like +1: explained 0, unexplained +1, error 1
+    new +1 in 1 line
+      including cake +1 in 1 line
+    dropped -1 in 1 line
+      including cola -1 in 1 line
+    after 3, change +1
     """
 }
 
