@@ -82,7 +82,7 @@ pub fn walk(exact: Walk, wanted: Unit?) -> Walk {
   claim if wanted is some(unit) { farthest(result, exact, unit) <= unit * 8_750 }
 
   unit = wanted else return exact
-  near = candidate(exact, unit, 0)
+  near = with_moves(exact, unit, Moves {})
   adds_up =
     near.change() == nearest(exact.change(), unit) and near.after() == nearest(exact.after(), unit)
   if adds_up { near } else { best_walk(exact, unit) }
@@ -104,29 +104,44 @@ fn close_walks(exact: Walk, unit: Unit) -> List<Walk> {
 
   claim any each in result { farthest(each, exact, unit) <= unit * 8_750 }
 
-  candidates = List.filled_by(8, choice => candidate(exact, unit, choice))
-  close = candidates.filter(each => is_close(each, exact, unit))
-  spec sure = candidates[sure_choice(exact, unit)]
+  tried = all_moves.map(moves => with_moves(exact, unit, moves))
+  close = tried.filter(each => is_close(each, exact, unit))
+  spec sure = tried[position_of(sure_moves(exact, unit))]
   proof sure_choice_is_close(sure, exact, unit)
   prove close.has(sure)
   prove every other: Walk {
     if is_rounded_walk(other, exact, unit) { close.has(other) }
   } by {
-    no_way_is_missed(other, candidates[choice_of(other, exact, unit)], exact, unit)
+    no_way_is_missed(other, tried[position_of(moves_in(other, exact, unit))], exact, unit)
   }
 
   close
 }
 
-// Each bit of `choice` rounds one step the other way. The lowest choice wins a tie.
-fn candidate(exact: Walk, unit: Unit, choice: Int) -> Walk {
-  claim is_candidate(result, exact, unit, choice) and are_steps_close(result, exact, unit)
+// Which steps are moved, which means rounded away from their nearest number. The like-for-like
+// change never is.
+data Moves { before: Bool = false, new: Bool = false, dropped: Bool = false }
+
+// The order doesn't matter, since no two ways have the same Cost.
+const all_moves = [
+  Moves {},
+  Moves { before: true },
+  Moves { new: true },
+  Moves { dropped: true },
+  Moves { before: true, new: true },
+  Moves { before: true, dropped: true },
+  Moves { new: true, dropped: true },
+  Moves { before: true, new: true, dropped: true },
+]
+
+fn with_moves(exact: Walk, unit: Unit, moves: Moves) -> Walk {
+  claim has_moves(result, exact, unit, moves) and are_steps_close(result, exact, unit)
 
   Walk {
-    before: neighbor(exact.before, unit, choice / 4 % 2 == 1),
+    before: neighbor(exact.before, unit, moves.before),
     like_for_like: nearest(exact.like_for_like, unit),
-    new: neighbor(exact.new, unit, choice / 2 % 2 == 1),
-    dropped: neighbor(exact.dropped, unit, choice % 2 == 1),
+    new: neighbor(exact.new, unit, moves.new),
+    dropped: neighbor(exact.dropped, unit, moves.dropped),
   }
 }
 
@@ -138,27 +153,45 @@ fn is_close(printed: Walk, exact: Walk, unit: Unit) -> Bool {
     and distance(printed.after(), exact.after(), unit) < span(unit)
 }
 
-// What's wrong with a way of rounding, worst first: how far off its farthest number is, how many
-// totals aren't the nearest, how many numbers aren't, and how far off they all are. Anything up to
-// three quarters of a unit counts as the same distance in the first of those.
-fn cost(printed: Walk, exact: Walk, unit: Unit) -> (i128, Int, Int, i128) {
-  claim result.0 == max(unit * 7_500, farthest(printed, exact, unit))
-  claim result.1 == 2 - nearest_totals(printed, exact, unit)
+// What's wrong with a way of rounding. Costs are compared field by field, so the worst is first.
+//
+// The way that wins also moves the fewest amounts, so they needn't be counted. If two ways move as
+// many totals, one can only move more amounts by moving both the new and the dropped, in opposite
+// directions. Leaving both alone adds up too, and costs less.
+data Cost {
+  // How far off the farthest amount is. Anything within three quarters of a unit counts as that.
+  farthest: i128,
+  // How many of the totals before and after are moved.
+  moved_totals: Int,
+  // How far off the amounts are in all.
+  distance: i128,
+  // In a tie, the total before is the last to move, and the new is the last but one.
+  is_before_moved: Bool,
+  is_new_moved: Bool,
+}
 
-  pairs = [
-    (printed.before, exact.before),
-    (printed.new, exact.new),
-    (printed.dropped, exact.dropped),
-    (printed.change(), exact.change()),
-    (printed.after(), exact.after()),
+Cost is Ordered
+
+fn cost(printed: Walk, exact: Walk, unit: Unit) -> Cost {
+  claim result.farthest == max(unit * 7_500, farthest(printed, exact, unit))
+  claim result.moved_totals == 2 - nearest_totals(printed, exact, unit)
+
+  distances = [
+    distance(printed.before, exact.before, unit),
+    distance(printed.new, exact.new, unit),
+    distance(printed.dropped, exact.dropped, unit),
+    distance(printed.change(), exact.change(), unit),
+    distance(printed.after(), exact.after(), unit),
   ]
 
-  distances = pairs.map(((number, amount)) => distance(number, amount, unit))
-  worst = max(distances.max() else never, span(unit) * 3 / 4)
-  moved_totals = Int(is_moved(printed.before, exact.before, unit))
-    + Int(is_moved(printed.after(), exact.after(), unit))
-  moved = pairs.count(((number, amount)) => is_moved(number, amount, unit))
-  (worst, moved_totals, moved, distances.sum())
+  is_before_moved = is_moved(printed.before, exact.before, unit)
+  Cost {
+    farthest: max(distances.max() else never, span(unit) * 3 / 4),
+    moved_totals: Int(is_before_moved) + Int(is_moved(printed.after(), exact.after(), unit)),
+    distance: distances.sum(),
+    is_before_moved,
+    is_new_moved: is_moved(printed.new, exact.new, unit),
+  }
 }
 
 fn is_moved(printed: Amount, exact: Amount, unit: Unit) -> Bool {

@@ -1,5 +1,5 @@
-// Why some way of rounding a walk's steps always leaves every amount close, why the eight choices
-// are all the ways that there are, and why an amount has only one nearest number.
+// Why some way of rounding a walk's steps always leaves every amount close, why `all_moves` gives
+// all the ways that there are, and why an amount has only one nearest number.
 part of rounding
 
 // How far above an amount its nearest or its farther neighbor is, in ten-thousandths.
@@ -13,18 +13,18 @@ spec fn is_neighbor(printed: Int, exact: Int, unit: Unit, is_farther: Bool) -> B
   printed % 10_000 == 0 and printed * unit - exact == excess(exact, unit, is_farther)
 }
 
-spec fn is_candidate(printed: Walk, exact: Walk, unit: Unit, choice: Int) -> Bool {
+spec fn has_moves(printed: Walk, exact: Walk, unit: Unit, moves: Moves) -> Bool {
   is_neighbor(printed.like_for_like.units, exact.like_for_like.units, unit, false)
-    and is_neighbor(printed.before.units, exact.before.units, unit, choice / 4 % 2 == 1)
-    and is_neighbor(printed.new.units, exact.new.units, unit, choice / 2 % 2 == 1)
-    and is_neighbor(printed.dropped.units, exact.dropped.units, unit, choice % 2 == 1)
+    and is_neighbor(printed.before.units, exact.before.units, unit, moves.before)
+    and is_neighbor(printed.new.units, exact.new.units, unit, moves.new)
+    and is_neighbor(printed.dropped.units, exact.dropped.units, unit, moves.dropped)
 }
 
-// Whether this choice leaves the steps and their sums at most seven eighths of a unit off.
-spec fn is_sure(exact: Walk, unit: Unit, choice: Int) -> Bool {
-  before = excess(exact.before.units, unit, choice / 4 % 2 == 1)
-  new = excess(exact.new.units, unit, choice / 2 % 2 == 1)
-  dropped = excess(exact.dropped.units, unit, choice % 2 == 1)
+// Whether these moves leave the steps and their sums at most seven eighths of a unit off.
+spec fn is_sure(exact: Walk, unit: Unit, moves: Moves) -> Bool {
+  before = excess(exact.before.units, unit, moves.before)
+  new = excess(exact.new.units, unit, moves.new)
+  dropped = excess(exact.dropped.units, unit, moves.dropped)
   change = excess(exact.like_for_like.units, unit, false) + new + dropped
   limit = unit * 8_750
   before.abs() <= limit
@@ -34,30 +34,35 @@ spec fn is_sure(exact: Walk, unit: Unit, choice: Int) -> Bool {
     and (before + change).abs() <= limit
 }
 
-spec fn sure_choice(exact: Walk, unit: Unit) -> Int {
-  claim 0 <= result < 8 and is_sure(exact, unit, result)
+spec fn sure_moves(exact: Walk, unit: Unit) -> Moves {
+  claim is_sure(exact, unit, result)
 
-  [0, 1, 2, 3, 4, 5, 6].find_where(choice => is_sure(exact, unit, choice)) else 7
+  all_moves.first_where(moves => is_sure(exact, unit, moves)) else Moves {}
+}
+
+spec fn position_of(moves: Moves) -> Int {
+  claim 0 <= result < all_moves.size and all_moves[result] == moves
+
+  all_moves.find(moves) else 0
 }
 
 proof fn sure_choice_is_close(printed: Walk, exact: Walk, unit: Unit) {
-  require is_candidate(printed, exact, unit, sure_choice(exact, unit))
+  require has_moves(printed, exact, unit, sure_moves(exact, unit))
   claim is_rounded_walk(printed, exact, unit) and farthest(printed, exact, unit) <= unit * 8_750
 }
 
-// The choice that rounds each step as `printed` does.
-spec fn choice_of(printed: Walk, exact: Walk, unit: Unit) -> Int {
-  claim 0 <= result < 8
-
-  before = not is_neighbor(printed.before.units, exact.before.units, unit, false)
-  new = not is_neighbor(printed.new.units, exact.new.units, unit, false)
-  dropped = not is_neighbor(printed.dropped.units, exact.dropped.units, unit, false)
-  4 * Int(before) + 2 * Int(new) + Int(dropped)
+// The moves that round each step as `printed` does.
+spec fn moves_in(printed: Walk, exact: Walk, unit: Unit) -> Moves {
+  Moves {
+    before: not is_neighbor(printed.before.units, exact.before.units, unit, false),
+    new: not is_neighbor(printed.new.units, exact.new.units, unit, false),
+    dropped: not is_neighbor(printed.dropped.units, exact.dropped.units, unit, false),
+  }
 }
 
 proof fn no_way_is_missed(way: Walk, tried: Walk, exact: Walk, unit: Unit) {
   require is_rounded_walk(way, exact, unit)
-  require is_candidate(tried, exact, unit, choice_of(way, exact, unit))
+  require has_moves(tried, exact, unit, moves_in(way, exact, unit))
   claim way == tried
 
   close_is_a_neighbor(way.before.units, exact.before.units, unit)
