@@ -73,13 +73,13 @@ pub fn walk(exact: Walk, wanted: Unit?) -> Walk {
     }
   }
 
-  // Otherwise, staying close comes first, and then keeping the totals that readers know.
-  claim if wanted is some(unit) { is_close_enough(result, exact, unit) }
+  // Otherwise, three quarters of a unit comes first, and then the totals that readers know.
+  claim if wanted is some(unit) { keeps_to_three_quarters(result, exact, unit) }
   claim if wanted is some(unit) { spares_totals(result, exact, unit) }
 
   // An amount that's nearly whole, such as a tiny line's, is never rounded the long way. Seven
   // eighths is as good as can be promised, since a few walks need it.
-  claim if wanted is some(unit) { farthest(result, exact, unit) <= unit * 8_750 }
+  claim if wanted is some(unit) { farthest(result, exact, unit) <= seven_eighths_of(unit) }
 
   unit = wanted else return exact
   near = with_moves(exact, unit, Moves {})
@@ -89,33 +89,34 @@ pub fn walk(exact: Walk, wanted: Unit?) -> Walk {
 }
 
 fn best_walk(exact: Walk, unit: Unit) -> Walk {
-  claim is_rounded_walk(result, exact, unit) and is_close_enough(result, exact, unit)
-  claim spares_totals(result, exact, unit) and farthest(result, exact, unit) <= unit * 8_750
+  claim is_rounded_walk(result, exact, unit) and keeps_to_three_quarters(result, exact, unit)
+  claim spares_totals(result, exact, unit)
+    and farthest(result, exact, unit) <= seven_eighths_of(unit)
 
-  close_walks(exact, unit).min_by(each => cost(each, exact, unit)) else never
+  ways_to_round(exact, unit).min_by(each => cost(each, exact, unit)) else never
 }
 
 // Every way to round the steps that leaves their sums less than a unit off.
-fn close_walks(exact: Walk, unit: Unit) -> List<Walk> {
+fn ways_to_round(exact: Walk, unit: Unit) -> List<Walk> {
   claim every each in result { is_rounded_walk(each, exact, unit) }
   claim every other: Walk {
     if is_rounded_walk(other, exact, unit) { result.has(other) }
   }
 
-  claim any each in result { farthest(each, exact, unit) <= unit * 8_750 }
+  claim any each in result { farthest(each, exact, unit) <= seven_eighths_of(unit) }
 
   tried = all_moves.map(moves => with_moves(exact, unit, moves))
-  close = tried.filter(each => is_close(each, exact, unit))
+  ways = tried.filter(each => are_sums_within_one(each, exact, unit))
   spec sure = tried[position_of(sure_moves(exact, unit))]
-  proof sure_choice_is_close(sure, exact, unit)
-  prove close.has(sure)
+  proof sure_way_is_within_seven_eighths(sure, exact, unit)
+  prove ways.has(sure)
   prove every other: Walk {
-    if is_rounded_walk(other, exact, unit) { close.has(other) }
+    if is_rounded_walk(other, exact, unit) { ways.has(other) }
   } by {
     no_way_is_missed(other, tried[position_of(moves_in(other, exact, unit))], exact, unit)
   }
 
-  close
+  ways
 }
 
 // Which steps are moved, which means rounded away from their nearest number. The like-for-like
@@ -135,7 +136,7 @@ const all_moves = [
 ]
 
 fn with_moves(exact: Walk, unit: Unit, moves: Moves) -> Walk {
-  claim has_moves(result, exact, unit, moves) and are_steps_close(result, exact, unit)
+  claim has_moves(result, exact, unit, moves) and are_steps_within_one(result, exact, unit)
 
   Walk {
     before: neighbor(exact.before, unit, moves.before),
@@ -145,9 +146,11 @@ fn with_moves(exact: Walk, unit: Unit, moves: Moves) -> Walk {
   }
 }
 
-// Each step is close already, so this only looks at the sums.
-fn is_close(printed: Walk, exact: Walk, unit: Unit) -> Bool {
-  claim if are_steps_close(printed, exact, unit) { result == is_rounded_walk(printed, exact, unit) }
+// Whether the whole change and the total after are less than a unit off, as each step already is.
+fn are_sums_within_one(printed: Walk, exact: Walk, unit: Unit) -> Bool {
+  claim if are_steps_within_one(printed, exact, unit) {
+    result == is_rounded_walk(printed, exact, unit)
+  }
 
   distance(printed.change(), exact.change(), unit) < span(unit)
     and distance(printed.after(), exact.after(), unit) < span(unit)
@@ -173,7 +176,7 @@ data Cost {
 Cost is Ordered
 
 fn cost(printed: Walk, exact: Walk, unit: Unit) -> Cost {
-  claim result.farthest == max(unit * 7_500, farthest(printed, exact, unit))
+  claim result.farthest == max(three_quarters_of(unit), farthest(printed, exact, unit))
   claim result.moved_totals == 2 - nearest_totals(printed, exact, unit)
 
   distances = [
@@ -268,7 +271,7 @@ pub spec fn is_nearest(printed: Int, exact: Int, unit: Int) -> Bool {
     and (gap < unit * 5_000 or (gap == unit * 5_000 and (printed * unit).abs() > exact.abs()))
 }
 
-pub spec fn is_rounded_balance(printed: Balance, exact: Totals, unit: Int) -> Bool {
+spec fn is_rounded_balance(printed: Balance, exact: Totals, unit: Int) -> Bool {
   is_nearest(
     printed.explained.units + printed.unexplained.units,
     (exact.after - exact.before) * 10_000,
@@ -280,15 +283,15 @@ pub spec fn is_rounded_balance(printed: Balance, exact: Totals, unit: Int) -> Bo
     and printed.unexplained.units.abs() <= printed.error.units
 }
 
-spec fn are_steps_close(printed: Walk, exact: Walk, unit: Int) -> Bool {
+spec fn are_steps_within_one(printed: Walk, exact: Walk, unit: Int) -> Bool {
   is_nearest(printed.like_for_like.units, exact.like_for_like.units, unit)
     and is_within_one(printed.before.units, exact.before.units, unit)
     and is_within_one(printed.new.units, exact.new.units, unit)
     and is_within_one(printed.dropped.units, exact.dropped.units, unit)
 }
 
-pub spec fn is_rounded_walk(printed: Walk, exact: Walk, unit: Int) -> Bool {
-  are_steps_close(printed, exact, unit)
+spec fn is_rounded_walk(printed: Walk, exact: Walk, unit: Int) -> Bool {
+  are_steps_within_one(printed, exact, unit)
     and is_within_one(change_of(printed), change_of(exact), unit)
     and is_within_one(
       printed.before.units + change_of(printed),
@@ -296,6 +299,12 @@ pub spec fn is_rounded_walk(printed: Walk, exact: Walk, unit: Int) -> Bool {
       unit,
     )
 }
+
+// How far off an amount may be so that a total is spared, in ten-thousandths.
+spec fn three_quarters_of(unit: Int) -> Int { unit * 7_500 }
+
+// How far off an amount can ever have to be, in ten-thousandths.
+spec fn seven_eighths_of(unit: Int) -> Int { unit * 8_750 }
 
 // How far off the worst of the amounts that may move is, in ten-thousandths.
 spec fn farthest(printed: Walk, exact: Walk, unit: Int) -> Int {
@@ -306,18 +315,18 @@ spec fn farthest(printed: Walk, exact: Walk, unit: Int) -> Int {
   max(max(before.abs(), (before + change).abs()), max(change.abs(), max(new.abs(), dropped.abs())))
 }
 
-// Whether nothing is more than three quarters of a unit off, or else no way is any closer.
-spec fn is_close_enough(printed: Walk, exact: Walk, unit: Int) -> Bool {
+// Whether nothing is more than three quarters of a unit off, or else no way does any better.
+spec fn keeps_to_three_quarters(printed: Walk, exact: Walk, unit: Int) -> Bool {
   every other: Walk {
     if is_rounded_walk(other, exact, unit) {
-      farthest(printed, exact, unit) <= max(unit * 7_500, farthest(other, exact, unit))
+      farthest(printed, exact, unit) <= max(three_quarters_of(unit), farthest(other, exact, unit))
     }
   }
 }
 
-// Whether no other way that's close enough leaves more of the two totals at their nearest.
+// Whether no other way that keeps to that limit leaves more of the two totals at their nearest.
 spec fn spares_totals(printed: Walk, exact: Walk, unit: Int) -> Bool {
-  limit = max(unit * 7_500, farthest(printed, exact, unit))
+  limit = max(three_quarters_of(unit), farthest(printed, exact, unit))
   every other: Walk {
     if is_rounded_walk(other, exact, unit) and farthest(other, exact, unit) <= limit {
       nearest_totals(other, exact, unit) <= nearest_totals(printed, exact, unit)
@@ -332,7 +341,7 @@ spec fn nearest_totals(printed: Walk, exact: Walk, unit: Int) -> Int {
     + Int(is_nearest(after, exact.before.units + change_of(exact), unit))
 }
 
-pub spec fn is_nearest_walk(printed: Walk, exact: Walk, unit: Int) -> Bool {
+spec fn is_nearest_walk(printed: Walk, exact: Walk, unit: Int) -> Bool {
   is_nearest(printed.like_for_like.units, exact.like_for_like.units, unit)
     and is_nearest(printed.before.units, exact.before.units, unit)
     and is_nearest(printed.new.units, exact.new.units, unit)

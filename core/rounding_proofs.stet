@@ -1,5 +1,5 @@
-// Why some way of rounding a walk's steps always leaves every amount close, why `all_moves` gives
-// all the ways that there are, and why an amount has only one nearest number.
+// Why some way of rounding a walk leaves no amount more than seven eighths of a unit off, why
+// `all_moves` gives all the ways that there are, and why an amount has only one nearest number.
 part of rounding
 
 // How far above an amount its nearest or its farther neighbor is, in ten-thousandths.
@@ -26,7 +26,7 @@ spec fn is_sure(exact: Walk, unit: Unit, moves: Moves) -> Bool {
   new = excess(exact.new.units, unit, moves.new)
   dropped = excess(exact.dropped.units, unit, moves.dropped)
   change = excess(exact.like_for_like.units, unit, false) + new + dropped
-  limit = unit * 8_750
+  limit = seven_eighths_of(unit)
   before.abs() <= limit
     and new.abs() <= limit
     and dropped.abs() <= limit
@@ -46,9 +46,10 @@ spec fn position_of(moves: Moves) -> Int {
   all_moves.find(moves) else 0
 }
 
-proof fn sure_choice_is_close(printed: Walk, exact: Walk, unit: Unit) {
+proof fn sure_way_is_within_seven_eighths(printed: Walk, exact: Walk, unit: Unit) {
   require has_moves(printed, exact, unit, sure_moves(exact, unit))
-  claim is_rounded_walk(printed, exact, unit) and farthest(printed, exact, unit) <= unit * 8_750
+  claim is_rounded_walk(printed, exact, unit)
+    and farthest(printed, exact, unit) <= seven_eighths_of(unit)
 }
 
 // The moves that round each step as `printed` does.
@@ -65,13 +66,13 @@ proof fn no_way_is_missed(way: Walk, tried: Walk, exact: Walk, unit: Unit) {
   require has_moves(tried, exact, unit, moves_in(way, exact, unit))
   claim way == tried
 
-  close_is_a_neighbor(way.before.units, exact.before.units, unit)
-  close_is_a_neighbor(way.like_for_like.units, exact.like_for_like.units, unit)
-  close_is_a_neighbor(way.new.units, exact.new.units, unit)
-  close_is_a_neighbor(way.dropped.units, exact.dropped.units, unit)
+  only_neighbors_are_within_one(way.before.units, exact.before.units, unit)
+  only_neighbors_are_within_one(way.like_for_like.units, exact.like_for_like.units, unit)
+  only_neighbors_are_within_one(way.new.units, exact.new.units, unit)
+  only_neighbors_are_within_one(way.dropped.units, exact.dropped.units, unit)
 }
 
-proof fn close_is_a_neighbor(printed: Int, exact: Int, unit: Unit) {
+proof fn only_neighbors_are_within_one(printed: Int, exact: Int, unit: Unit) {
   require is_within_one(printed, exact, unit)
   claim is_neighbor(printed, exact, unit, not is_nearest(printed, exact, unit))
 }
