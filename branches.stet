@@ -4,6 +4,7 @@
 pub module
 
 import ./core/bridging
+import ./core/factor
 import ./core/groups
 import ./core/hierarchy
 import ./core/lines
@@ -16,7 +17,7 @@ part branches_proofs
 
 pub type Leaf = hierarchy.Leaf
 pub type InvalidLeaves = hierarchy.InvalidLeaves
-pub type Factor = plan.Factor
+pub type Factor = factor.Factor
 pub type Amount = totals.Amount
 pub type Totals = totals.Totals
 pub type Statement = summary.Statement

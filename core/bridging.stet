@@ -1,8 +1,8 @@
 // A report that walks from the total before to the total after.
+import ./factor { Factor }
 import ./groups { Side, is_true_side }
 import ./hierarchy { Leaf }
 import ./lines { of_kind }
-import ./plan { Factor }
 import ./rounding { Heading, Unit, Walk }
 import ./summary { Summary }
 import ./totals { Amount }

@@ -1,7 +1,7 @@
 // What a summary means, in terms of the caller's own leaves and paths. The package's promises are
 // written in these terms, so they don't depend on the tree or on the search.
+import ./factor { Factor, unchanged }
 import ./hierarchy { Leaf, is_under }
-import ./plan { Factor, unchanged }
 
 // A statement, without its place among the others.
 pub spec data Pick { path: List<Text>, factor: Factor }

@@ -1,17 +1,12 @@
-// What a summary is, and how its error is measured.
+// A plan is what the search works on: a summary in the shape of the tree. This says how its size
+// and its error are measured, and when it's the best.
+import ./factor { Factor, unchanged }
 import ./hierarchy { Leaf, Node, is_reached, is_tree_of, is_under, leaves_met, leaves_up_to }
 import ./meaning { Pick, factor_of, pick_at, total_error }
 
 part plan_proofs
 
-// What a figure is multiplied by: 1.1 is up a tenth, and 0.5 is down by half.
-pub type Factor = Decimal(4)
-
-// The factor of a leaf that no statement covers.
-pub const unchanged: Factor = 1
-
-// A summary in the shape of the tree, with a Plan for each Node. Those that have a factor are its
-// statements.
+// There's a Plan for each Node. Those that have a factor are the statements.
 pub data Plan { factor: Factor?, children: List<Plan> }
 
 // Returns how far a node's own figure ended up above what the factor predicts. It's counted in

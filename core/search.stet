@@ -6,8 +6,9 @@
 // the same whatever the node inherits. `best_plan` then works back down. It recomputes a subtree's
 // curves for just the factor that the subtree follows, and again only where a statement changes it.
 import ./curve { Curve }
+import ./factor { Factor, unchanged }
 import ./hierarchy { Node }
-import ./plan { Factor, Plan, error_of, error_up_to, is_allowed, miss, size_of, unchanged }
+import ./plan { Plan, error_of, error_up_to, is_allowed, miss, size_of }
 
 part search_proofs
 

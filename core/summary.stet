@@ -1,11 +1,12 @@
 // Turns a plan into what a caller reads: nested statements, each with its share of the change.
+import ./factor { Factor, unchanged }
 import ./hierarchy {
   Leaf, Node, is_tree_of, is_under, leaves_at, leaves_met, leaves_under, leaves_up_to,
 }
 import ./meaning {
   Gap, Pick, factor_of, followers, gaps_of, miss_of, nearest, pick_at, total_error,
 }
-import ./plan { Factor, Plan, agrees, picks_of, size_of, unchanged }
+import ./plan { Plan, agrees, picks_of, size_of }
 import ./rounding { Heading, Unit }
 import ./totals { Amount, Totals }
 import ./wording

@@ -1,6 +1,7 @@
 // The change in a group of leaves, split into what their factors explain and what they don't.
+import ./factor { Factor, unchanged }
 import ./hierarchy { Node }
-import ./plan { Factor, miss, unchanged }
+import ./plan { miss }
 
 // An amount in the figures' own unit. Four places hold any figure times any factor exactly.
 pub type Amount = Decimal(4)

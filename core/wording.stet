@@ -1,7 +1,7 @@
 // The English for the parts of a summary or a bridge.
 import unicode
 import ./characters
-import ./plan { Factor, unchanged }
+import ./factor { Factor, unchanged }
 import ./rounding { Balance }
 import ./totals { Amount }
 
