@@ -30,11 +30,13 @@ pub type Bridge = bridging.Bridge
 
 // Every 5% from nothing left to doubled, with every 1% from down 25% to up 25%, and then a few
 // larger multiples. They're in rising order, so the smaller of two wins a tie.
-pub const default_factors: List<Factor> =
-  steps(0, 0.7, 0.05) + steps(0.75, 1.25, 0.01) + steps(1.3, 2, 0.05) + [2.5, 3, 4, 5, 10]
+pub const default_factors: List<Factor> = factor_range(0, 0.7, 0.05)
+  + factor_range(0.75, 1.25, 0.01)
+  + factor_range(1.3, 2, 0.05)
+  + [2.5, 3, 4, 5, 10]
 
-fn steps(first: Factor, last: Factor, step: Factor) -> List<Factor> {
-  List.filled_by((last - first).units / step.units + 1, i => first + step * i)
+fn factor_range(first: Factor, last: Factor, interval: Factor) -> List<Factor> {
+  List.filled_by((last - first).units / interval.units + 1, i => first + interval * i)
 }
 
 // Returns the summary with the least error among those that have at most `max_statements`

@@ -9,7 +9,7 @@ import ./core/groups { is_tally_of, unnamed }
 import ./core/hierarchy { has_leaf_under, is_under, leaves_under }
 import ./core/lines
 import ./core/meaning { Pick, Rival, factor_of, followers, gaps_of, total_error }
-import ./core/rounding { Heading, Unit, is_nearest, is_within_one }
+import ./core/rounding { Subtotal, Unit, is_nearest, is_within_one }
 import ./core/summary {
   are_side_by_side, are_below, are_totals_of, counts_its_followers, gaps_in, picks_in,
 }
@@ -132,7 +132,7 @@ pub proof fn one_statement_tells_a_whole_percent(leaves: [Leaf], size: Size, per
 
 // These 46 are listed apart from the defaults, so that none can be dropped there by mistake.
 const coarse_factors: List<Factor> =
-  List.filled_by(41, step => Factor.units(step * 500)) + [2.5, 3, 4, 5, 10]
+  List.filled_by(41, i => Factor.units(i * 500)) + [2.5, 3, 4, 5, 10]
 
 pub proof fn finer_steps_never_hurt(leaves: [Leaf], size: Size) {
   claim if summarize(leaves, size) returns story
@@ -274,7 +274,7 @@ pub proof fn a_summary_in_units_is_close_and_adds_up(story: Summary, row: Amount
   spec exact = story.totals
   claim if rounding.balance(exact, unit) returns printed
       and printed.change() returns change
-      and Heading { exact: exact.explained, printed: printed.explained, unit }.row(
+      and Subtotal { exact: exact.explained, printed: printed.explained, unit }.row(
         row
       ) returns number {
     change.units == printed.explained.units + printed.unexplained.units
@@ -310,7 +310,7 @@ pub proof fn a_bridge_in_units_is_close_and_adds_up(report: Bridge, unit: Unit) 
   totals = report.like_for_like.totals
   if rounding.balance(totals, unit) returns balance
       and rounding.walk(bridging.walk_of(report), unit) returns walk {
-    rounding.nearest_is_unique(
+    rounding.nearest_number_is_unique(
       balance.explained.units + balance.unexplained.units,
       walk.like_for_like.units,
       (totals.after - totals.before) * 10_000,

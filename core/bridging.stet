@@ -3,7 +3,7 @@ import ./factor { Factor }
 import ./groups { Side, is_true_side }
 import ./hierarchy { Leaf }
 import ./lines { of_kind }
-import ./rounding { Heading, Unit, Walk }
+import ./rounding { Subtotal, Unit, Walk }
 import ./summary { Summary }
 import ./totals { Amount }
 import ./wording
@@ -39,12 +39,12 @@ pub fn Bridge.text_in_units(self, unit: Int) -> Text {
 fn text_of(bridge: Bridge, unit: Unit?) -> Text {
   totals = bridge.like_for_like.totals
   balance = rounding.balance(totals, unit)
-  explained = Heading { exact: totals.explained, printed: balance.explained, unit }
+  explained = Subtotal { exact: totals.explained, printed: balance.explained, unit }
   walk = rounding.walk(walk_of(bridge), unit)
 
   var out = "before {wording.total(walk.before)}\n"
   out.add("like for like {wording.balance(balance)}\n")
-  summary.add_lines(edit out, bridge.like_for_like.statements, explained, "  ")
+  summary.add_statement_rows(edit out, bridge.like_for_like.statements, explained, "  ")
   add_side(edit out, "new", bridge.new, walk.new, unit)
   add_side(edit out, "dropped", bridge.dropped, walk.dropped, unit)
   out + "after {wording.total(walk.after())}, change {wording.signed(walk.change())}"
@@ -61,10 +61,10 @@ pub fn walk_of(bridge: Bridge) -> Walk {
 
 fn add_side(edit out: Text, label: Str, side: Side, printed: Amount, unit: Unit?) {
   if side.count == 0 { return }
-  heading = Heading { exact: Amount(side.change), printed, unit }
+  subtotal = Subtotal { exact: Amount(side.change), printed, unit }
   out.add("{label} {wording.change_in_lines(printed, side.count)}\n")
   for group in side.groups {
-    change = heading.row(Amount(group.change))
+    change = subtotal.row(Amount(group.change))
     out.add("  including {wording.group(group.path, change, group.count)}\n")
   }
 }

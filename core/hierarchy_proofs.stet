@@ -97,7 +97,7 @@ proof fn child_is_under(leaves: [Leaf], path: [Text], name: Text) {
     == leaves_under(leaves, path + [name])
 }
 
-// The leaves that a walk of the subtree at `path` meets, in that order.
+// The leaves that a traversal of the subtree at `path` meets, in that order.
 pub spec fn leaves_met(leaves: [Leaf], node: Node, path: [Text]) -> [Leaf] {
   leaves_up_to(leaves, node, path, node.children.size)
 }

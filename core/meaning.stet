@@ -11,7 +11,7 @@ pub spec fn pick_at(picks: [Pick], path: [Text]) -> Pick? {
 }
 
 // The nearest statement at or above `path`.
-pub spec fn nearest(picks: [Pick], path: [Text]) -> Pick? {
+pub spec fn nearest_pick(picks: [Pick], path: [Text]) -> Pick? {
   decreases path.size
   claim if result is some(found) { picks.has(found) and is_under(path, found.path) }
   claim every pick in picks {
@@ -19,11 +19,11 @@ pub spec fn nearest(picks: [Pick], path: [Text]) -> Pick? {
   }
 
   if pick_at(picks, path) is some(pick) { return pick }
-  if path.is_empty() { none } else { nearest(picks, path[..path.size - 1]) }
+  if path.is_empty() { none } else { nearest_pick(picks, path[..path.size - 1]) }
 }
 
 pub spec fn factor_of(picks: [Pick], path: [Text]) -> Factor {
-  if nearest(picks, path) is some(pick) { pick.factor } else { unchanged }
+  if nearest_pick(picks, path) is some(pick) { pick.factor } else { unchanged }
 }
 
 // How far a leaf ended up above what these statements predict, in ten-thousandths.
@@ -58,7 +58,7 @@ pub spec fn beats(picks: [Pick], rival: [Pick], leaves: [Leaf]) -> Bool {
 
 // The leaves whose nearest statement is `leader`, or that have none.
 pub spec fn followers(leaves: [Leaf], picks: [Pick], leader: Pick?) -> [Leaf] {
-  leaves.filter(leaf => nearest(picks, leaf.path) == leader)
+  leaves.filter(leaf => nearest_pick(picks, leaf.path) == leader)
 }
 
 // A miss, in ten-thousandths.

@@ -44,13 +44,13 @@ proof fn exceptions_stay_below(statement: Statement) {
   }
 }
 
-proof fn none_is_nearest(statements: [Statement], path: [Text]) {
+proof fn no_pick_is_above(statements: [Statement], path: [Text]) {
   require every statement in statements { not is_under(path, statement.path) }
-  claim nearest(picks_in(statements), path) is none
+  claim nearest_pick(picks_in(statements), path) is none
 }
 
 // If a path is under one of these statements, the others make no difference to it.
-proof fn nearest_is_within(statements: [Statement], i: Int, path: [Text]) {
+proof fn nearest_pick_is_within(statements: [Statement], i: Int, path: [Text]) {
   require are_side_by_side(statements) and 0 <= i < statements.size
 
   spec statement = statements[i]
@@ -59,7 +59,7 @@ proof fn nearest_is_within(statements: [Statement], i: Int, path: [Text]) {
 
   require is_under(path, statement.path)
 
-  claim nearest(picks_in(statements), path) == (nearest(inside, path) else top)
+  claim nearest_pick(picks_in(statements), path) == (nearest_pick(inside, path) else top)
 
   earlier = picks_in(statements[..i])
   later = picks_in(statements[i + 1..])
@@ -67,27 +67,27 @@ proof fn nearest_is_within(statements: [Statement], i: Int, path: [Text]) {
 
   // The statements are side by side, so no other one covers this path.
   prove every j, other in statements { j == i or not is_under(path, other.path) }
-  none_is_nearest(statements[..i], path)
-  none_is_nearest(statements[i + 1..], path)
+  no_pick_is_above(statements[..i], path)
+  no_pick_is_above(statements[i + 1..], path)
 
   // An exception that covers the path is nearer than its statement.
   exceptions_stay_below(statement)
-  nearest_of_both([top], inside, path)
-  nearest_of_both(earlier, [top] + inside, path)
-  nearest_of_both(earlier + ([top] + inside), later, path)
+  nearest_pick_of_both([top], inside, path)
+  nearest_pick_of_both(earlier, [top] + inside, path)
+  nearest_pick_of_both(earlier + ([top] + inside), later, path)
 }
 
-proof fn nearest_of_both(a: [Pick], b: [Pick], path: [Text]) {
+proof fn nearest_pick_of_both(a: [Pick], b: [Pick], path: [Text]) {
   decreases path.size
-  claim nearest(a + b, path) == match (nearest(a, path), nearest(b, path)) {
+  claim nearest_pick(a + b, path) == match (nearest_pick(a, path), nearest_pick(b, path)) {
     (some(first), some(second)) => if first.path.size >= second.path.size {
-      nearest(a, path)
+      nearest_pick(a, path)
     } else {
-      nearest(b, path)
+      nearest_pick(b, path)
     }
-    (some(_), none) => nearest(a, path)
-    (none, _) => nearest(b, path)
+    (some(_), none) => nearest_pick(a, path)
+    (none, _) => nearest_pick(b, path)
   }
 
-  if not path.is_empty() { nearest_of_both(a, b, path[..path.size - 1]) }
+  if not path.is_empty() { nearest_pick_of_both(a, b, path[..path.size - 1]) }
 }

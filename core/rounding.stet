@@ -25,8 +25,9 @@ pub fn balance(exact: Totals, wanted: Unit?) -> Balance {
 
   // Nothing is moved unless it has to be.
   claim if wanted is some(unit)
-      and nearest(exact.explained, unit).units + nearest(exact.unexplained, unit).units
-        == nearest(exact.change(), unit).units {
+      and nearest_number(exact.explained, unit).units
+          + nearest_number(exact.unexplained, unit).units
+        == nearest_number(exact.change(), unit).units {
     is_nearest(result.explained.units, exact.explained.units, unit)
       and is_nearest(result.unexplained.units, exact.unexplained.units, unit)
       and is_nearest(result.error.units, exact.error.units, unit)
@@ -38,8 +39,9 @@ pub fn balance(exact: Totals, wanted: Unit?) -> Balance {
     error: exact.error,
   }
 
-  var explained = nearest(exact.explained, unit), unexplained = nearest(exact.unexplained, unit)
-  shortfall = nearest(exact.change(), unit) - (explained + unexplained)
+  var explained = nearest_number(exact.explained, unit)
+  var unexplained = nearest_number(exact.unexplained, unit)
+  shortfall = nearest_number(exact.change(), unit) - (explained + unexplained)
   if distance(explained + shortfall, exact.explained, unit)
       < distance(unexplained + shortfall, exact.unexplained, unit) {
     explained += shortfall
@@ -48,7 +50,11 @@ pub fn balance(exact: Totals, wanted: Unit?) -> Balance {
   }
 
   // The error includes all that's unexplained, so it can't be shown as less.
-  Balance { explained, unexplained, error: max(nearest(exact.error, unit), unexplained.abs()) }
+  Balance {
+    explained,
+    unexplained,
+    error: max(nearest_number(exact.error, unit), unexplained.abs()),
+  }
 }
 
 // A bridge's steps from the total before to the total after.
@@ -64,11 +70,12 @@ pub fn walk(exact: Walk, wanted: Unit?) -> Walk {
 
   // Nothing is moved unless it has to be.
   claim if wanted is some(unit) {
-    change = nearest(exact.like_for_like, unit).units
-      + nearest(exact.new, unit).units
-      + nearest(exact.dropped, unit).units
-    if change == nearest(exact.change(), unit).units
-        and nearest(exact.before, unit).units + change == nearest(exact.after(), unit).units {
+    change = nearest_number(exact.like_for_like, unit).units
+      + nearest_number(exact.new, unit).units
+      + nearest_number(exact.dropped, unit).units
+    if change == nearest_number(exact.change(), unit).units
+        and nearest_number(exact.before, unit).units + change
+          == nearest_number(exact.after(), unit).units {
       is_nearest_walk(result, exact, unit)
     }
   }
@@ -83,8 +90,8 @@ pub fn walk(exact: Walk, wanted: Unit?) -> Walk {
 
   unit = wanted else return exact
   near = with_moves(exact, unit, Moves {})
-  adds_up =
-    near.change() == nearest(exact.change(), unit) and near.after() == nearest(exact.after(), unit)
+  adds_up = near.change() == nearest_number(exact.change(), unit)
+    and near.after() == nearest_number(exact.after(), unit)
   if adds_up { near } else { best_walk(exact, unit) }
 }
 
@@ -140,7 +147,7 @@ fn with_moves(exact: Walk, unit: Unit, moves: Moves) -> Walk {
 
   Walk {
     before: neighbor(exact.before, unit, moves.before),
-    like_for_like: nearest(exact.like_for_like, unit),
+    like_for_like: nearest_number(exact.like_for_like, unit),
     new: neighbor(exact.new, unit, moves.new),
     dropped: neighbor(exact.dropped, unit, moves.dropped),
   }
@@ -200,14 +207,14 @@ fn cost(printed: Walk, exact: Walk, unit: Unit) -> Cost {
 fn is_moved(printed: Amount, exact: Amount, unit: Unit) -> Bool {
   claim result != is_nearest(printed.units, exact.units, unit)
 
-  printed != nearest(exact, unit)
+  printed != nearest_number(exact, unit)
 }
 
 // A total that has rows of its own: what's explained, or the change on one side of a bridge.
-pub data Heading { exact: Amount, printed: Amount, unit: Unit? }
+pub data Subtotal { exact: Amount, printed: Amount, unit: Unit? }
 
 // The number for one of those rows. It can't pass the total, which may have been moved.
-pub fn Heading.row(self, amount: Amount) -> Amount {
+pub fn Subtotal.row(self, amount: Amount) -> Amount {
   claim if @unit is some(unit) {
     if is_within_one(@printed.units, @exact.units, unit) {
       is_within_one(result.units, amount.units, unit)
@@ -221,19 +228,19 @@ pub fn Heading.row(self, amount: Amount) -> Amount {
   claim if @unit is not none and amount >= @exact { result >= @printed }
 
   // It's the nearest number unless that's on the wrong side, and then it's the total's.
-  claim if @unit is some(unit) and nearest(amount, unit) returns near {
+  claim if @unit is some(unit) and nearest_number(amount, unit) returns near {
     passes = (amount <= @exact and near > @printed) or (amount >= @exact and near < @printed)
     result == if passes { @printed } else { near }
   }
 
   unit = @unit else return amount
   if amount == @exact { return @printed }
-  near = nearest(amount, unit)
+  near = nearest_number(amount, unit)
   if amount < @exact { min(near, @printed) } else { max(near, @printed) }
 }
 
 // The nearest whole number of units, with a half going away from zero.
-fn nearest(amount: Amount, unit: Unit) -> Amount {
+fn nearest_number(amount: Amount, unit: Unit) -> Amount {
   claim is_nearest(result.units, amount.units, unit)
 
   magnitude = Int((i128(amount.units).abs() + span(unit) / 2) / span(unit))
@@ -247,7 +254,7 @@ fn neighbor(amount: Amount, unit: Unit, is_farther: Bool) -> Amount {
   claim is_within_one(result.units, amount.units, unit)
   claim is_farther or is_nearest(result.units, amount.units, unit)
 
-  near = nearest(amount, unit)
+  near = nearest_number(amount, unit)
   direction = Int((amount.units - i128(near.units) * unit).sign())
   if is_farther { near + Amount(direction) } else { near }
 }

@@ -1,4 +1,4 @@
-test nearest {
+test nearest_number {
   1_499.9999, 1_000                    => 1
   1_500, 1_000                         => 2
   -2_500, 1_000                        => -3

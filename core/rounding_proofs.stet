@@ -77,7 +77,7 @@ proof fn only_neighbors_are_within_one(printed: Int, exact: Int, unit: Unit) {
   claim is_neighbor(printed, exact, unit, not is_nearest(printed, exact, unit))
 }
 
-pub proof fn nearest_is_unique(a: Int, b: Int, exact: Int, unit: Unit) {
+pub proof fn nearest_number_is_unique(a: Int, b: Int, exact: Int, unit: Unit) {
   require is_nearest(a, exact, unit) and is_nearest(b, exact, unit)
   claim a == b
 }

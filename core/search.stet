@@ -143,27 +143,27 @@ fn curves_under(node: Node, solution: Solution, factor: Factor, limit: Size) -> 
 
 // The curves of a node that follows one factor, as its children are added one at a time.
 // `joined[n]` covers the node and its first n children.
-data Steps { children: List<Curve>, joined: List<Curve> }
+data Joins { children: List<Curve>, joined: List<Curve> }
 
-fn steps_of(node: Node, solution: Solution, factor: Factor, curves: Curves, limit: Size) -> Steps {
+fn joins_of(node: Node, solution: Solution, factor: Factor, curves: Curves, limit: Size) -> Joins {
   proved require are_curves(curves, node, solution, factor, limit)
-  claim are_steps(result, node, solution, factor, limit, node.children.size)
+  claim are_joins(result, node, solution, factor, limit, node.children.size)
 
-  var steps = Steps { children: [], joined: [own_curve(node, factor)] }
+  var joins = Joins { children: [], joined: [own_curve(node, factor)] }
   for i, below in curves.children {
-    invariant are_steps(steps, node, solution, factor, limit, i)
+    invariant are_joins(joins, node, solution, factor, limit, i)
 
     next = with_statement(below.silent, solution.children[i].stated, limit)
-    steps.joined.push(curve.join(steps.joined[i], next, limit))
-    steps.children.push(next)
+    joins.joined.push(curve.join(joins.joined[i], next, limit))
+    joins.children.push(next)
   }
 
-  steps
+  joins
 }
 
 // Shares out `count` statements among the children, by undoing the joins from last to first. The
 // first n children get `result[n]` of them in all.
-fn Steps.share_out(self, count: Size) -> List<Size> {
+fn Joins.share_out(self, count: Size) -> List<Size> {
   claim result.size == @children.size + 1 and result[@children.size] == count
   claim every i in 0..@children.size { is_best_share(self, i, result[i], result[i + 1]) }
 
@@ -217,12 +217,12 @@ fn Search.child_plans(
   claim every i, child in node.children { is_allowed(result[i], child, @factors) }
   claim error_up_to(result, node, factor, result.size) == errors[count]
 
-  steps = steps_of(node, solution, factor, curves, @limit)
-  used = steps.share_out(count)
+  joins = joins_of(node, solution, factor, curves, @limit)
+  used = joins.share_out(count)
   var plans = List<Plan>()
   for i, below in take curves.children {
     invariant plans.size == i and plans.sum(each => size_of(each)) == used[i]
-    invariant error_up_to(plans, node, factor, i) == steps.joined[i][used[i]]
+    invariant error_up_to(plans, node, factor, i) == joins.joined[i][used[i]]
 
     share = used[i + 1] - used[i]
     plans.push(@subtree_plan(node.children[i], solution.children[i], factor, below, share))

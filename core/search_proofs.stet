@@ -100,9 +100,9 @@ spec fn are_curves(
     }
 }
 
-// Whether these are the steps for a node's first `count` children.
-spec fn are_steps(
-  steps: Steps,
+// Whether these are the joins for a node's first `count` children.
+spec fn are_joins(
+  joins: Joins,
   node: Node,
   solution: Solution,
   factor: Factor,
@@ -111,24 +111,24 @@ spec fn are_steps(
 ) -> Bool {
   count <= node.children.size
     and count <= solution.children.size
-    and steps.children.size == count
-    and steps.joined.size == count + 1
-    and (every i, errors in steps.children {
+    and joins.children.size == count
+    and joins.joined.size == count + 1
+    and (every i, errors in joins.children {
       errors == curve_of(node.children[i], solution.children[i], factor, limit)
     })
-    and every i, errors in steps.joined {
+    and every i, errors in joins.joined {
       errors == curve_up_to(node, solution.children, factor, limit, i)
     }
 }
 
 // Whether the best way to spend `through` statements on the children up to child `i` leaves
 // `earlier` for those before it.
-spec fn is_best_share(steps: Steps, i: Int, earlier: Int, through: Int) -> Bool {
-  0 <= i < min(steps.children.size, steps.joined.size)
-    and 0 <= earlier < steps.joined[i].size
-    and 0 <= through - earlier < steps.children[i].size
-    and steps.joined[i][earlier] + steps.children[i][through - earlier]
-      == curve.least_sum(steps.joined[i], steps.children[i], through, steps.children[i].size)
+spec fn is_best_share(joins: Joins, i: Int, earlier: Int, through: Int) -> Bool {
+  0 <= i < min(joins.children.size, joins.joined.size)
+    and 0 <= earlier < joins.joined[i].size
+    and 0 <= through - earlier < joins.children[i].size
+    and joins.joined[i][earlier] + joins.children[i][through - earlier]
+      == curve.least_sum(joins.joined[i], joins.children[i], through, joins.children[i].size)
 }
 
 proof fn no_plan_beats_the_curve(

@@ -4,10 +4,10 @@ import ./hierarchy {
   Leaf, Node, is_tree_of, is_under, leaves_at, leaves_met, leaves_under, leaves_up_to,
 }
 import ./meaning {
-  Gap, Pick, factor_of, followers, gaps_of, miss_of, nearest, pick_at, total_error,
+  Gap, Pick, factor_of, followers, gaps_of, miss_of, nearest_pick, pick_at, total_error,
 }
 import ./plan { Plan, agrees, picks_of, size_of }
-import ./rounding { Heading, Unit }
+import ./rounding { Subtotal, Unit }
 import ./totals { Amount, Totals }
 import ./wording
 
@@ -51,7 +51,7 @@ pub type Summary {
 pub Statement is Equal
 pub Summary is Equal
 
-// One line without the exceptions, such as "drinks / tea down 50%".
+// One row without the exceptions, such as "drinks / tea down 50%".
 pub Statement is Shown {
   fn text(self) -> Text { "{wording.place(@path)} {wording.growth(@factor)}" }
 }
@@ -72,20 +72,20 @@ pub fn Summary.text_in_units(self, unit: Int) -> Text {
   text_of(self, unit)
 }
 
-// A line for each statement with the change that it explains, and then one for the totals.
+// A row for each statement with the change that it explains, and then one for the totals.
 fn text_of(summary: Summary, unit: Unit?) -> Text {
   balance = rounding.balance(summary.totals, unit)
-  explained = Heading { exact: summary.totals.explained, printed: balance.explained, unit }
+  explained = Subtotal { exact: summary.totals.explained, printed: balance.explained, unit }
   var out = ""
-  add_lines(edit out, summary.statements, explained, "")
+  add_statement_rows(edit out, summary.statements, explained, "")
   out + "change {wording.balance(balance)}"
 }
 
-// Adds a line for each statement and its exceptions. Each line begins with `margin`.
-pub fn add_lines(
+// Adds a row for each statement and its exceptions. Each row begins with `margin`.
+pub fn add_statement_rows(
   edit out: Text,
   statements: [Statement],
-  explained: Heading,
+  explained: Subtotal,
   margin: Str,
   depth: Size = 0,
 ) {
@@ -93,7 +93,7 @@ pub fn add_lines(
     out.add(margin)
     if depth > 0 { out.add("{"  ".repeat(depth)}except ") }
     out.add("{statement} ({wording.signed(explained.row(statement.totals.explained))})\n")
-    add_lines(edit out, statement.exceptions, explained, margin, depth + 1)
+    add_statement_rows(edit out, statement.exceptions, explained, margin, depth + 1)
   }
 }
 
@@ -101,21 +101,21 @@ pub fn add_lines(
 pub fn Summary.factor_for(self, path: [Text]) -> Factor {
   claim result == factor_of(picks_in(@statements), path)
 
-  nearest_factor(@statements, path, unchanged)
+  factor_among(@statements, path, unchanged)
 }
 
-fn nearest_factor(statements: [Statement], path: [Text], inherited: Factor) -> Factor {
+fn factor_among(statements: [Statement], path: [Text], inherited: Factor) -> Factor {
   proved require are_side_by_side(statements)
-  claim result == (nearest(picks_in(statements), path)?.factor else inherited)
+  claim result == (nearest_pick(picks_in(statements), path)?.factor else inherited)
 
   for i, statement in statements {
     if path.first_items(statement.path.size) == statement.path {
-      proof nearest_is_within(statements, i, path)
-      return nearest_factor(statement.exceptions, path, statement.factor)
+      proof nearest_pick_is_within(statements, i, path)
+      return factor_among(statement.exceptions, path, statement.factor)
     }
   }
 
-  proof none_is_nearest(statements, path)
+  proof no_pick_is_above(statements, path)
   inherited
 }
 

@@ -8,7 +8,7 @@ spec fn unclaimed(leaves: [Leaf], picks: [Pick], depth: Int) -> [Leaf] {
 }
 
 spec fn is_unclaimed(leaf: Leaf, picks: [Pick], depth: Int) -> Bool {
-  if nearest(picks, leaf.path) is some(pick) { pick.path.size < depth } else { true }
+  if nearest_pick(picks, leaf.path) is some(pick) { pick.path.size < depth } else { true }
 }
 
 // Whether these arguments of `describe` belong together.
@@ -133,18 +133,20 @@ proof fn followers_are_unclaimed_below(pick: Pick, picks: [Pick], leaves: [Leaf]
   if leaves.last() is some(leaf) {
     followers_are_unclaimed_below(pick, picks, leaves[..leaves.size - 1])
     if is_under(leaf.path, path) and is_unclaimed(leaf, picks, path.size + 1) {
-      nearest_is_inherited(picks, leaf.path, path)
+      nearest_pick_is_inherited(picks, leaf.path, path)
     }
   }
 }
 
-proof fn nearest_is_inherited(picks: [Pick], path: [Text], ancestor: [Text]) {
+proof fn nearest_pick_is_inherited(picks: [Pick], path: [Text], ancestor: [Text]) {
   decreases path.size
   require is_under(path, ancestor)
-  require if nearest(picks, path) is some(pick) { pick.path.size <= ancestor.size }
-  claim nearest(picks, path) == nearest(picks, ancestor)
+  require if nearest_pick(picks, path) is some(pick) { pick.path.size <= ancestor.size }
+  claim nearest_pick(picks, path) == nearest_pick(picks, ancestor)
 
-  if path.size > ancestor.size { nearest_is_inherited(picks, path[..path.size - 1], ancestor) }
+  if path.size > ancestor.size {
+    nearest_pick_is_inherited(picks, path[..path.size - 1], ancestor)
+  }
 }
 
 proof fn root_covers_all_leaves(

@@ -4,8 +4,7 @@ import branches { Factor, Leaf, Summaries }
 import ./paths { down }
 
 // These aren't the defaults, since each factor that's added there would let `best` take longer.
-const factors: List<Factor> =
-  List.filled_by(41, step => Factor.units(step * 500)) + [2.5, 3, 4, 5, 10]
+const factors: List<Factor> = List.filled_by(41, i => Factor.units(i * 500)) + [2.5, 3, 4, 5, 10]
 
 fn time_to_read(summaries: Summaries) -> Duration {
   start = Clock.monotonic()

@@ -94,12 +94,13 @@ test "idle lines make no difference to a bridge" (seed: u64) {
   expect bridge(leaves, 3, factors, 30) == bridge(active, 3, factors, 30)
 }
 
-type Steps = List<Bool> where it.size <= 3
-type Rows = List<(Steps, Bool, Bool)> where it.size <= 4
+// A path in a tree whose branches each have two children.
+type Forks = List<Bool> where it.size <= 3
+type Entries = List<(Forks, Bool, Bool)> where it.size <= 4
 
-test "a bridge is refused when its summary is, with the same reason and path" (rows: Rows) {
-  leaves = rows.map(((steps, was_there, is_there)) => {
-    Leaf { path: steps.map(step => "{step}"), before: Int(was_there), after: Int(is_there) }
+test "a bridge is refused when its summary is, with the same reason and path" (entries: Entries) {
+  leaves = entries.map(((forks, was_there, is_there)) => {
+    Leaf { path: forks.map(fork => "{fork}"), before: Int(was_there), after: Int(is_there) }
   })
 
   _ = summarize(leaves, 1) catch refusal {

@@ -48,15 +48,15 @@ table Name | spelling: Str {
 fn path_of(names: [Name]) -> List<Text> { names.map(name => Text(name.spelling)) }
 
 type Names = List<Name> where it.size <= 3
-type Rows = List<(Names, i8, i8)> where it.size <= 6
+type Entries = List<(Names, i8, i8)> where it.size <= 6
 type Tenths = List<i8> where it.size <= 3
 
 test "no summary fits better, whatever the signs, ties and repeated factors" (
-  rows: Rows,
+  entries: Entries,
   tenths: Tenths,
 ) {
   var leaves = List<Leaf>()
-  for (names, before, after) in rows {
+  for (names, before, after) in entries {
     add_if_apart(edit leaves, Leaf { path: path_of(names), before, after })
   }
 

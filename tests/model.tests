@@ -8,11 +8,11 @@ pub fn is_under(path: [Text], ancestor: [Text]) -> Bool {
   ancestor.size <= path.size and path[..ancestor.size] == ancestor
 }
 
-fn nearest(picks: [Pick], leaf: Leaf) -> Pick? {
+fn nearest_pick(picks: [Pick], leaf: Leaf) -> Pick? {
   picks.filter(pick => is_under(leaf.path, pick.path)).max_by(pick => pick.path.size)
 }
 
-fn factor_of(picks: [Pick], leaf: Leaf) -> Factor { nearest(picks, leaf)?.factor else 1 }
+fn factor_of(picks: [Pick], leaf: Leaf) -> Factor { nearest_pick(picks, leaf)?.factor else 1 }
 
 fn miss_of(picks: [Pick], leaf: Leaf) -> Int {
   leaf.after * 10_000 - leaf.before * factor_of(picks, leaf).units
@@ -67,9 +67,9 @@ pub fn expect_true_report(summary: Summary, leaves: [Leaf], factors: [Factor]) {
   expect_nesting(summary.statements, picks, 0)
 
   expect_totals(summary.totals, picks, leaves)
-  expect_totals(summary.uncovered, picks, leaves.filter(leaf => nearest(picks, leaf) is none))
+  expect_totals(summary.uncovered, picks, leaves.filter(leaf => nearest_pick(picks, leaf) is none))
   for statement in statements {
-    followers = leaves.filter(leaf => nearest(picks, leaf)?.path == statement.path)
+    followers = leaves.filter(leaf => nearest_pick(picks, leaf)?.path == statement.path)
     expect not followers.is_empty()
     expect_totals(statement.totals, picks, followers)
   }

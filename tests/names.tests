@@ -1,5 +1,5 @@
 // Names come from the caller's data, so no text that's printed may pass on a character that could
-// start a line, or move a terminal's cursor, and no name may pass for another place.
+// start a row, or move a terminal's cursor, and no name may pass for another place.
 import branches { bridge, summarize }
 import ./helpers { leaf_at, refusal }
 
@@ -78,12 +78,12 @@ test "no two paths read the same, in a statement or in a miss" {
     for other in names { paths.push([name, other]) }
   }
 
-  var path_by_line = Map<Text, List<Text>>()
+  var path_by_row = Map<Text, List<Text>>()
   for path in paths {
     story = summarize([leaf_at(path, 100, 201)], 1, [2])
-    for line in ["{story.statements[0]}", "{story.misses[0]}"] {
+    for row in ["{story.statements[0]}", "{story.misses[0]}"] {
       // A reader takes leading spaces for indentation.
-      expect path_by_line.get_or_insert(line.trim(), path) == path
+      expect path_by_row.get_or_insert(row.trim(), path) == path
     }
   }
 }

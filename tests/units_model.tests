@@ -46,7 +46,7 @@ fn allowed(exact: Int, unit: Int) -> List<Int> {
   [whole - 1, whole, whole + 1].filter(number => gap(number, exact, unit) < i128(unit) * 10_000)
 }
 
-fn nearest(exact: Int, unit: Int) -> Int {
+fn nearest_number(exact: Int, unit: Int) -> Int {
   allowed(exact, unit).min_by(number => (gap(number, exact, unit), -number.abs()))
     else panic("no number is close")
 }
@@ -86,7 +86,9 @@ fn sparing_totals(ways: [Way], readings: [Reading], unit: Int) -> List<Way> {
 fn totals_spared(way: [Int], readings: [Reading], unit: Int) -> Int {
   var spared = 0
   for i, reading in readings {
-    spared += Int(reading.label is "before" | "after" and way[i] == nearest(reading.exact, unit))
+    spared += Int(
+      reading.label is "before" | "after" and way[i] == nearest_number(reading.exact, unit)
+    )
   }
 
   spared
@@ -104,7 +106,7 @@ fn expect_best(ways: [Way], readings: [Reading], unit: Int) {
 fn cost(way: [Int], readings: [Reading], unit: Int) -> (Int, i128) {
   var moved = 0, distance: i128 = 0
   for i, reading in readings {
-    moved += Int(way[i] != nearest(reading.exact, unit))
+    moved += Int(way[i] != nearest_number(reading.exact, unit))
     distance += gap(way[i], reading.exact, unit)
   }
 
@@ -112,16 +114,16 @@ fn cost(way: [Int], readings: [Reading], unit: Int) -> (Int, i128) {
 }
 
 // A row has to be on the right side of its total, and is otherwise the nearest number.
-fn expect_rows(rows: [Reading], heading: Reading, unit: Int) {
+fn expect_rows(rows: [Reading], subtotal: Reading, unit: Int) {
   for row in rows {
     numbers = allowed(row.exact, unit).filter(number => {
-      (row.exact > heading.exact or number <= heading.printed)
-        and (row.exact < heading.exact or number >= heading.printed)
+      (row.exact > subtotal.exact or number <= subtotal.printed)
+        and (row.exact < subtotal.exact or number >= subtotal.printed)
     })
 
     expect numbers.has(row.printed)
-    near = nearest(row.exact, unit)
-    expect row.printed == if numbers.has(near) { near } else { heading.printed }
+    near = nearest_number(row.exact, unit)
+    expect row.printed == if numbers.has(near) { near } else { subtotal.printed }
   }
 }
 
@@ -129,12 +131,12 @@ fn expect_summary(leaves: [Leaf], size: Size, factors: [Factor], unit: Int) {
   story = summarize(leaves, size, factors)
   readings = readings_of("{story}", story.text_in_units(unit))
   [change, explained, unexplained, error] = readings[story.size..] else panic("no totals")
-  expect change.printed == nearest(change.exact, unit)
+  expect change.printed == nearest_number(change.exact, unit)
   ways = ways_to_round([explained, unexplained], unit).filter(way => way.sum() == change.printed)
   expect_best(ways, [explained, unexplained], unit)
   expect_rows(readings[..story.size], explained, unit)
   expect allowed(error.exact, unit).has(error.printed)
-  expect error.printed == max(nearest(error.exact, unit), unexplained.printed.abs())
+  expect error.printed == max(nearest_number(error.exact, unit), unexplained.printed.abs())
 }
 
 fn expect_bridge(leaves: [Leaf], size: Size, factors: [Factor], unit: Int) {
