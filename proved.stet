@@ -1,7 +1,7 @@
 // The package's promises, stated about the calls that a user makes. This file is only here for its
 // proofs, and users can't import it.
 import ./branches {
-  Amount, Bridge, Bridges, Factor, Leaf, Side, Statement, Summaries, Summary, bridge,
+  Amount, Bridge, Bridges, Factor, Leaf, Side, Statement, Summaries, Summary, Totals, bridge,
   default_factors, summarize,
 }
 import ./core/bridging
@@ -9,7 +9,8 @@ import ./core/groups { is_tally_of, unnamed }
 import ./core/hierarchy { has_leaf_under, is_under, leaves_under }
 import ./core/lines
 import ./core/meaning { Pick, Rival, factor_of, followers, gaps_of, total_error }
-import ./core/rounding { Subtotal, Unit, is_nearest, is_within_one }
+import ./core/rounding { Subtotal, Unit, Walk, is_nearest, is_within_one }
+import ./core/scale { Scale }
 import ./core/summary {
   are_side_by_side, are_below, are_totals_of, counts_its_followers, gaps_in, picks_in,
 }
@@ -268,14 +269,41 @@ pub proof fn one_search_serves_each_bridge(
   }
 }
 
-// The rest are about the numbers that `text_in_units` works out, before they're put into words.
+// The rest are about the numbers that a report prints, before they're put into words.
+pub proof fn without_a_unit_amounts_are_exact(
+  totals: Totals,
+  walk: Walk,
+  row: Amount,
+  subtotal: Subtotal,
+) {
+  claim Scale.exact.balance(totals).explained == totals.explained
+    and Scale.exact.balance(totals).unexplained == totals.unexplained
+    and Scale.exact.balance(totals).error == totals.error
+  claim Scale.exact.walk(walk) == walk
+  claim Scale.exact.row(row, subtotal) == row
+}
+
+// So all that's claimed in core/rounding.stet, and below, holds for the scale of a text in a unit.
+pub proof fn with_a_unit_amounts_are_rounded(
+  totals: Totals,
+  walk: Walk,
+  row: Amount,
+  subtotal: Subtotal,
+  unit: Unit,
+) {
+  spec scale = Scale.in_units(unit)
+  claim if scale.balance(totals) returns printed { printed == rounding.balance(totals, unit) }
+  claim if scale.walk(walk) returns printed { printed == rounding.walk(walk, unit) }
+  claim if scale.row(row, subtotal) returns printed { printed == subtotal.row(row, unit) }
+}
+
 // `row` is any statement's amount.
 pub proof fn a_summary_in_units_is_close_and_adds_up(story: Summary, row: Amount, unit: Unit) {
   spec exact = story.totals
   claim if rounding.balance(exact, unit) returns printed
       and printed.change() returns change
-      and Subtotal { exact: exact.explained, printed: printed.explained, unit }.row(
-        row
+      and Subtotal { exact: exact.explained, printed: printed.explained }.row(
+        row, unit,
       ) returns number {
     change.units == printed.explained.units + printed.unexplained.units
       and is_nearest(change.units, (exact.after - exact.before) * 10_000, unit)

@@ -3,7 +3,8 @@ import ./factor { Factor }
 import ./groups { Side, is_true_side }
 import ./hierarchy { Leaf }
 import ./lines { of_kind }
-import ./rounding { Subtotal, Unit, Walk }
+import ./rounding { Subtotal, Walk }
+import ./scale { Scale }
 import ./summary { Summary }
 import ./totals { Amount }
 import ./wording
@@ -25,28 +26,28 @@ pub type Bridge {
 pub Bridge is Equal
 
 pub Bridge is Shown {
-  fn text(self) -> Text { text_of(self, none) }
+  fn text(self) -> Text { text_of(self, :exact) }
 }
 
 // Returns the text with each amount as a whole number of `unit`, such as 1,000 for thousands.
 pub fn Bridge.text_in_units(self, unit: Int) -> Text {
   require unit >= 1
 
-  text_of(self, unit)
+  text_of(self, :in_units(unit))
 }
 
 // A row for each step of the walk, with its statements or its named groups below it.
-fn text_of(bridge: Bridge, unit: Unit?) -> Text {
+fn text_of(bridge: Bridge, scale: Scale) -> Text {
   totals = bridge.like_for_like.totals
-  balance = rounding.balance(totals, unit)
-  explained = Subtotal { exact: totals.explained, printed: balance.explained, unit }
-  walk = rounding.walk(walk_of(bridge), unit)
+  balance = scale.balance(totals)
+  explained = Subtotal { exact: totals.explained, printed: balance.explained }
+  walk = scale.walk(walk_of(bridge))
 
   var out = "before {wording.total(walk.before)}\n"
   out.add("like for like {wording.balance(balance)}\n")
-  summary.add_statement_rows(edit out, bridge.like_for_like.statements, explained, "  ")
-  add_side(edit out, "new", bridge.new, walk.new, unit)
-  add_side(edit out, "dropped", bridge.dropped, walk.dropped, unit)
+  summary.add_statement_rows(edit out, bridge.like_for_like.statements, explained, scale, "  ")
+  add_side(edit out, "new", bridge.new, walk.new, scale)
+  add_side(edit out, "dropped", bridge.dropped, walk.dropped, scale)
   out + "after {wording.total(walk.after())}, change {wording.signed(walk.change())}"
 }
 
@@ -59,12 +60,12 @@ pub fn walk_of(bridge: Bridge) -> Walk {
   }
 }
 
-fn add_side(edit out: Text, label: Str, side: Side, printed: Amount, unit: Unit?) {
+fn add_side(edit out: Text, label: Str, side: Side, printed: Amount, scale: Scale) {
   if side.count == 0 { return }
-  subtotal = Subtotal { exact: Amount(side.change), printed, unit }
+  subtotal = Subtotal { exact: Amount(side.change), printed }
   out.add("{label} {wording.change_in_lines(printed, side.count)}\n")
   for group in side.groups {
-    change = subtotal.row(Amount(group.change))
+    change = scale.row(Amount(group.change), subtotal)
     out.add("  including {wording.group(group.path, change, group.count)}\n")
   }
 }

@@ -1,5 +1,4 @@
-// Works out the numbers that a report prints. With a unit, they're whole numbers of it that still
-// add up. With none, they're the exact amounts.
+// Rounds the amounts of a report to whole numbers of a unit that still add up.
 import ./totals { Amount, Totals }
 
 part rounding_proofs
@@ -14,29 +13,16 @@ pub fn Balance.change(self) -> Amount { @explained + @unexplained }
 
 // The change is always the nearest. If its parts don't add up to that, the one that's closer to a
 // half is rounded the other way.
-pub fn balance(exact: Totals, wanted: Unit?) -> Balance {
-  claim if wanted is some(unit) {
-    is_rounded_balance(result, exact, unit)
-  } else {
-    result.explained == exact.explained
-      and result.unexplained == exact.unexplained
-      and result.error == exact.error
-  }
+pub fn balance(exact: Totals, unit: Unit) -> Balance {
+  claim is_rounded_balance(result, exact, unit)
 
   // Nothing is moved unless it has to be.
-  claim if wanted is some(unit)
-      and nearest_number(exact.explained, unit).units
-          + nearest_number(exact.unexplained, unit).units
-        == nearest_number(exact.change(), unit).units {
+  claim if nearest_number(exact.explained, unit).units
+        + nearest_number(exact.unexplained, unit).units
+      == nearest_number(exact.change(), unit).units {
     is_nearest(result.explained.units, exact.explained.units, unit)
       and is_nearest(result.unexplained.units, exact.unexplained.units, unit)
       and is_nearest(result.error.units, exact.error.units, unit)
-  }
-
-  unit = wanted else return Balance {
-    explained: exact.explained,
-    unexplained: exact.unexplained,
-    error: exact.error,
   }
 
   var explained = nearest_number(exact.explained, unit)
@@ -65,30 +51,27 @@ pub fn Walk.after(self) -> Amount { @before + @change() }
 
 // The steps are rounded so that their sums are less than a unit off too. The like-for-like change
 // is always the nearest, since new and dropped lines mustn't alter it.
-pub fn walk(exact: Walk, wanted: Unit?) -> Walk {
-  claim if wanted is some(unit) { is_rounded_walk(result, exact, unit) } else { result == exact }
+pub fn walk(exact: Walk, unit: Unit) -> Walk {
+  claim is_rounded_walk(result, exact, unit)
 
   // Nothing is moved unless it has to be.
-  claim if wanted is some(unit) {
-    change = nearest_number(exact.like_for_like, unit).units
-      + nearest_number(exact.new, unit).units
-      + nearest_number(exact.dropped, unit).units
-    if change == nearest_number(exact.change(), unit).units
-        and nearest_number(exact.before, unit).units + change
-          == nearest_number(exact.after(), unit).units {
-      is_nearest_walk(result, exact, unit)
-    }
+  claim if nearest_number(exact.like_for_like, unit).units
+          + nearest_number(exact.new, unit).units
+          + nearest_number(exact.dropped, unit).units
+        == nearest_number(exact.change(), unit).units
+      and nearest_number(exact.before, unit).units + nearest_number(exact.change(), unit).units
+        == nearest_number(exact.after(), unit).units {
+    is_nearest_walk(result, exact, unit)
   }
 
   // Otherwise, three quarters of a unit comes first, and then the totals that readers know.
-  claim if wanted is some(unit) { keeps_to_three_quarters(result, exact, unit) }
-  claim if wanted is some(unit) { spares_totals(result, exact, unit) }
+  claim keeps_to_three_quarters(result, exact, unit)
+  claim spares_totals(result, exact, unit)
 
   // An amount that's nearly whole, such as a tiny line's, is never rounded the long way. Seven
   // eighths is as good as can be promised, since a few walks need it.
-  claim if wanted is some(unit) { farthest(result, exact, unit) <= seven_eighths_of(unit) }
+  claim farthest(result, exact, unit) <= seven_eighths_of(unit)
 
-  unit = wanted else return exact
   near = with_moves(exact, unit, Moves {})
   adds_up = near.change() == nearest_number(exact.change(), unit)
     and near.after() == nearest_number(exact.after(), unit)
@@ -211,29 +194,24 @@ fn is_moved(printed: Amount, exact: Amount, unit: Unit) -> Bool {
 }
 
 // A total that has rows of its own: what's explained, or the change on one side of a bridge.
-pub data Subtotal { exact: Amount, printed: Amount, unit: Unit? }
+pub data Subtotal { exact: Amount, printed: Amount }
 
-// The number for one of those rows. It can't pass the total, which may have been moved.
-pub fn Subtotal.row(self, amount: Amount) -> Amount {
-  claim if @unit is some(unit) {
-    if is_within_one(@printed.units, @exact.units, unit) {
-      is_within_one(result.units, amount.units, unit)
-    }
-  } else {
-    result == amount
+// The number for one of those rows. It can't pass the subtotal, which may have been moved.
+pub fn Subtotal.row(self, amount: Amount, unit: Unit) -> Amount {
+  claim if is_within_one(@printed.units, @exact.units, unit) {
+    is_within_one(result.units, amount.units, unit)
   }
 
-  // A row is never on the wrong side of its total.
-  claim if @unit is not none and amount <= @exact { result <= @printed }
-  claim if @unit is not none and amount >= @exact { result >= @printed }
+  // A row is never on the wrong side of its subtotal.
+  claim if amount <= @exact { result <= @printed }
+  claim if amount >= @exact { result >= @printed }
 
-  // It's the nearest number unless that's on the wrong side, and then it's the total's.
-  claim if @unit is some(unit) and nearest_number(amount, unit) returns near {
+  // It's the nearest number unless that's on the wrong side, and then it's the subtotal's.
+  claim if nearest_number(amount, unit) returns near {
     passes = (amount <= @exact and near > @printed) or (amount >= @exact and near < @printed)
     result == if passes { @printed } else { near }
   }
 
-  unit = @unit else return amount
   if amount == @exact { return @printed }
   near = nearest_number(amount, unit)
   if amount < @exact { min(near, @printed) } else { max(near, @printed) }

@@ -7,7 +7,8 @@ import ./meaning {
   Gap, Pick, factor_of, followers, gaps_of, miss_of, nearest_pick, pick_at, total_error,
 }
 import ./plan { Plan, agrees, picks_of, size_of }
-import ./rounding { Subtotal, Unit }
+import ./rounding { Subtotal }
+import ./scale { Scale }
 import ./totals { Amount, Totals }
 import ./wording
 
@@ -62,22 +63,22 @@ pub Miss is Shown {
 }
 
 pub Summary is Shown {
-  fn text(self) -> Text { text_of(self, none) }
+  fn text(self) -> Text { text_of(self, :exact) }
 }
 
 // Returns the text with each amount as a whole number of `unit`, such as 1,000 for thousands.
 pub fn Summary.text_in_units(self, unit: Int) -> Text {
   require unit >= 1
 
-  text_of(self, unit)
+  text_of(self, :in_units(unit))
 }
 
 // A row for each statement with the change that it explains, and then one for the totals.
-fn text_of(summary: Summary, unit: Unit?) -> Text {
-  balance = rounding.balance(summary.totals, unit)
-  explained = Subtotal { exact: summary.totals.explained, printed: balance.explained, unit }
+fn text_of(summary: Summary, scale: Scale) -> Text {
+  balance = scale.balance(summary.totals)
+  explained = Subtotal { exact: summary.totals.explained, printed: balance.explained }
   var out = ""
-  add_statement_rows(edit out, summary.statements, explained, "")
+  add_statement_rows(edit out, summary.statements, explained, scale, "")
   out + "change {wording.balance(balance)}"
 }
 
@@ -86,14 +87,15 @@ pub fn add_statement_rows(
   edit out: Text,
   statements: [Statement],
   explained: Subtotal,
+  scale: Scale,
   margin: Str,
   depth: Size = 0,
 ) {
   for statement in statements {
     out.add(margin)
     if depth > 0 { out.add("{"  ".repeat(depth)}except ") }
-    out.add("{statement} ({wording.signed(explained.row(statement.totals.explained))})\n")
-    add_statement_rows(edit out, statement.exceptions, explained, margin, depth + 1)
+    out.add("{statement} ({wording.signed(scale.row(statement.totals.explained, explained))})\n")
+    add_statement_rows(edit out, statement.exceptions, explained, scale, margin, depth + 1)
   }
 }
 
