@@ -3,14 +3,13 @@
 
 pub module
 
-import ./core/bridging
 import ./core/factor
 import ./core/groups
 import ./core/hierarchy
 import ./core/lines
 import ./core/plan
+import ./core/reports
 import ./core/search
-import ./core/summary
 import ./core/totals
 
 part branches_proofs
@@ -20,13 +19,13 @@ pub type InvalidLeaves = hierarchy.InvalidLeaves
 pub type Factor = factor.Factor
 pub type Amount = totals.Amount
 pub type Totals = totals.Totals
-pub type Statement = summary.Statement
-pub type Miss = summary.Miss
-pub type Summary = summary.Summary
+pub type Statement = reports.Statement
+pub type Miss = reports.Miss
+pub type Summary = reports.Summary
 pub type Tally = groups.Tally
 pub type Group = groups.Group
 pub type Side = groups.Side
-pub type Bridge = bridging.Bridge
+pub type Bridge = reports.Bridge
 
 // Every 5% from nothing left to doubled, with every 1% from down 25% to up 25%, and then a few
 // larger multiples. They're in rising order, so the smaller of two wins a tie.
@@ -47,7 +46,9 @@ pub fn summarize(
   factors: [Factor] = default_factors,
 ) -> Summary fails InvalidLeaves {
   claim succeeds == hierarchy.are_valid(leaves)
-  claim if succeeds { summary.is_best(result, leaves, factors, max_statements) }
+  claim if succeeds {
+    reports.is_best_summary(result, leaves, factors, max_statements)
+  }
 
   Summaries.new(leaves, max_statements, factors).best(max_statements)
 }
@@ -80,11 +81,11 @@ pub fn Summaries.max_statements(self) -> Size { @solved.limit }
 // Returns the best summary with at most `size` statements. It has fewer if more wouldn't help.
 pub fn Summaries.best(self, size: Size) -> Summary {
   require size <= @max_statements()
-  claim summary.is_best(result, @leaves, @solved.factors, size)
+  claim reports.is_best_summary(result, @leaves, @solved.factors, size)
 
   chosen = @solved.best_plan(size)
   proof plan.best_plan_has_best_picks(chosen, @solved.root, @leaves, @solved.factors, size)
-  summary.of_plan(@solved.root, chosen, @leaves)
+  reports.summary_of(@solved.root, chosen, @leaves)
 }
 
 const default_max_groups = 3
@@ -99,7 +100,7 @@ pub fn bridge(
 ) -> Bridge fails InvalidLeaves {
   claim succeeds == hierarchy.are_valid(leaves)
   claim if succeeds {
-    bridging.is_true_bridge(result, leaves, factors, max_statements, max_groups)
+    reports.is_true_bridge(result, leaves, factors, max_statements, max_groups)
   }
 
   Bridges.new(leaves, max_statements, factors, max_groups).best(max_statements)
@@ -164,8 +165,8 @@ pub fn Bridges.max_statements(self) -> Size { @like_for_like.max_statements() }
 pub fn Bridges.best(self, size: Size) -> Bridge {
   require size <= @max_statements()
   claim result.like_for_like == @like_for_like.best(size)
-  claim bridging.is_true_bridge(result, @leaves, @like_for_like.solved.factors, size, @max_groups)
+  claim reports.is_true_bridge(result, @leaves, @like_for_like.solved.factors, size, @max_groups)
 
   proof lines.kinds_add_up(@leaves)
-  bridging.of_parts(@like_for_like.best(size), @new, @dropped)
+  reports.bridge_of(@like_for_like.best(size), @new, @dropped)
 }

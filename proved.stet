@@ -4,16 +4,15 @@ import ./branches {
   Amount, Bridge, Bridges, Factor, Leaf, Side, Statement, Summaries, Summary, Totals, bridge,
   default_factors, summarize,
 }
-import ./core/bridging
 import ./core/groups { is_tally_of, unnamed }
 import ./core/hierarchy { has_leaf_under, is_under, leaves_under }
 import ./core/lines
 import ./core/meaning { Pick, Rival, factor_of, followers, gaps_of, total_error }
-import ./core/rounding { Subtotal, Unit, Walk, is_nearest, is_within_one }
-import ./core/scale { Scale }
-import ./core/summary {
+import ./core/reports {
   are_side_by_side, are_below, are_totals_of, counts_its_followers, gaps_in, picks_in,
 }
+import ./core/rounding { Subtotal, Unit, Walk, is_nearest, is_within_one }
+import ./core/scale { Scale }
 
 // The limits are written out, so that a change to them has to be meant.
 pub fn only_invalid_leaves_are_refused(leaves: [Leaf], size: Size, factors: [Factor]) {
@@ -107,7 +106,8 @@ pub proof fn each_miss_is_listed_once(leaves: [Leaf], size: Size, factors: [Fact
   }
 }
 
-// The promises above all follow from `is_best`, so they hold for each size of one search too.
+// The promises above all follow from `is_best_summary`, so they hold for each size of one search
+// too.
 pub proof fn one_search_serves_each_size(
   leaves: [Leaf],
   limit: Size,
@@ -116,7 +116,7 @@ pub proof fn one_search_serves_each_size(
 ) {
   require size <= limit
   claim if Summaries.new(leaves, limit, factors) returns all and all.best(size) returns story {
-    summary.is_best(story, leaves, factors, size)
+    reports.is_best_summary(story, leaves, factors, size)
   }
 }
 
@@ -258,7 +258,7 @@ pub proof fn one_search_serves_each_bridge(
   require size <= limit
   claim if Bridges.new(leaves, limit, factors, max_groups) returns all
       and all.best(size) returns report {
-    bridging.is_true_bridge(report, leaves, factors, size, max_groups)
+    reports.is_true_bridge(report, leaves, factors, size, max_groups)
   }
 
   claim if Bridges.new(leaves, limit, factors, max_groups) returns all
@@ -318,7 +318,7 @@ pub proof fn a_summary_in_units_is_close_and_adds_up(story: Summary, row: Amount
 // The like-for-like part is rounded from its own totals alone, and the walk has to agree with it.
 pub proof fn a_bridge_in_units_is_close_and_adds_up(report: Bridge, unit: Unit) {
   claim if rounding.balance(report.like_for_like.totals, unit) returns balance
-      and rounding.walk(bridging.walk_of(report), unit) returns walk
+      and rounding.walk(reports.walk_of(report), unit) returns walk
       and walk.change() returns change
       and walk.after() returns after {
     walk.before.units
@@ -337,7 +337,7 @@ pub proof fn a_bridge_in_units_is_close_and_adds_up(report: Bridge, unit: Unit) 
 
   totals = report.like_for_like.totals
   if rounding.balance(totals, unit) returns balance
-      and rounding.walk(bridging.walk_of(report), unit) returns walk {
+      and rounding.walk(reports.walk_of(report), unit) returns walk {
     rounding.nearest_number_is_unique(
       balance.explained.units + balance.unexplained.units,
       walk.like_for_like.units,

@@ -143,7 +143,7 @@ pub spec fn is_true_side(side: Side, leaves: [Leaf], kind: Kind, max_groups: Int
 }
 
 // Whether a path has this many lines of the kind at or below it, and no continuing line.
-pub spec fn is_group(path: [Text], count: Int, change: Int, kind: Kind, leaves: [Leaf]) -> Bool {
+spec fn is_group(path: [Text], count: Int, change: Int, kind: Kind, leaves: [Leaf]) -> Bool {
   count > 0
     and is_tally_of(count, change, leaves_under(of_kind(leaves, kind), path))
     and not has_leaf_under(of_kind(leaves, :continuing), path)

@@ -1,6 +1,6 @@
 // Why the statements are nested as their paths are, and why going down through them finds the
 // nearest one.
-part of summary
+part of reports
 
 // Whether these statements are all under a node's first `count` children.
 spec fn are_from_children(statements: [Statement], node: Node, path: [Text], count: Int) -> Bool {

@@ -1,6 +1,6 @@
 // Why `describe` gives each statement the right leaves. On the way up the tree, it carries the
 // totals of the leaves that no statement has claimed yet.
-part of summary
+part of reports
 
 // The leaves that have no statement at `depth` or deeper.
 spec fn unclaimed(leaves: [Leaf], picks: [Pick], depth: Int) -> [Leaf] {
