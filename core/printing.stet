@@ -22,13 +22,46 @@ pub fn Summary.text_in_units(self, unit: Int) -> Text {
   summary_text(self, :in_units(unit))
 }
 
+pub Bridge is Shown {
+  fn text(self) -> Text { bridge_text(self, :exact) }
+}
+
+// Returns the text with each amount as a whole number of `unit`, such as 1,000 for thousands.
+pub fn Bridge.text_in_units(self, unit: Int) -> Text {
+  require unit >= 1
+
+  bridge_text(self, :in_units(unit))
+}
+
 // A row for each statement with the change that it explains, and then one for the totals.
 fn summary_text(summary: Summary, scale: Scale) -> Text {
-  balance = scale.balance(summary.totals)
-  explained = Subtotal { exact: summary.totals.explained, printed: balance.explained }
+  PrintedTotals { balance, explained } = printed_totals(summary, scale)
   var out = ""
   add_statement_rows(edit out, summary.statements, explained, scale, "")
   out + "change {wording.balance(balance)}"
+}
+
+// A row for each step of the walk, with its statements or its named groups below it.
+fn bridge_text(bridge: Bridge, scale: Scale) -> Text {
+  PrintedTotals { balance, explained } = printed_totals(bridge.like_for_like, scale)
+  walk = scale.walk(walk_of(bridge))
+
+  var out = "before {wording.total(walk.before)}\n"
+  out.add("like for like {wording.balance(balance)}\n")
+  add_statement_rows(edit out, bridge.like_for_like.statements, explained, scale, "  ")
+  add_side_rows(edit out, "new", bridge.new, walk.new, scale)
+  add_side_rows(edit out, "dropped", bridge.dropped, walk.dropped, scale)
+  out + "after {wording.total(walk.after())}, change {wording.signed(walk.change())}"
+}
+
+// A summary's totals, which print the same whether it's alone or in a bridge. `explained` is the
+// subtotal for its statements' rows.
+data PrintedTotals { balance: Balance, explained: Subtotal }
+
+fn printed_totals(summary: Summary, scale: Scale) -> PrintedTotals {
+  balance = scale.balance(summary.totals)
+  explained = Subtotal { exact: summary.totals.explained, printed: balance.explained }
+  PrintedTotals { balance, explained }
 }
 
 // Adds a row for each statement and its exceptions. Each row begins with `margin`.
@@ -48,32 +81,6 @@ fn add_statement_rows(
   }
 }
 
-pub Bridge is Shown {
-  fn text(self) -> Text { bridge_text(self, :exact) }
-}
-
-// Returns the text with each amount as a whole number of `unit`, such as 1,000 for thousands.
-pub fn Bridge.text_in_units(self, unit: Int) -> Text {
-  require unit >= 1
-
-  bridge_text(self, :in_units(unit))
-}
-
-// A row for each step of the walk, with its statements or its named groups below it.
-fn bridge_text(bridge: Bridge, scale: Scale) -> Text {
-  totals = bridge.like_for_like.totals
-  balance = scale.balance(totals)
-  explained = Subtotal { exact: totals.explained, printed: balance.explained }
-  walk = scale.walk(walk_of(bridge))
-
-  var out = "before {wording.total(walk.before)}\n"
-  out.add("like for like {wording.balance(balance)}\n")
-  add_statement_rows(edit out, bridge.like_for_like.statements, explained, scale, "  ")
-  add_side(edit out, "new", bridge.new, walk.new, scale)
-  add_side(edit out, "dropped", bridge.dropped, walk.dropped, scale)
-  out + "after {wording.total(walk.after())}, change {wording.signed(walk.change())}"
-}
-
 pub fn walk_of(bridge: Bridge) -> Walk {
   Walk {
     before: Amount(bridge.before),
@@ -83,7 +90,7 @@ pub fn walk_of(bridge: Bridge) -> Walk {
   }
 }
 
-fn add_side(edit out: Text, label: Str, side: Side, printed: Amount, scale: Scale) {
+fn add_side_rows(edit out: Text, label: Str, side: Side, printed: Amount, scale: Scale) {
   if side.count == 0 { return }
   subtotal = Subtotal { exact: Amount(side.change), printed }
   out.add("{label} {wording.change_in_lines(printed, side.count)}\n")

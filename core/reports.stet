@@ -9,7 +9,7 @@ import ./meaning {
   Gap, Pick, factor_of, followers, gaps_of, miss_of, nearest_pick, pick_at, total_error,
 }
 import ./plan { Plan, agrees, picks_of, size_of }
-import ./rounding { Subtotal, Walk }
+import ./rounding { Balance, Subtotal, Walk }
 import ./scale { Scale }
 import ./totals { Amount, Totals }
 import ./wording
