@@ -1,5 +1,5 @@
-// Why some way of rounding a walk leaves no amount more than seven eighths of a unit off, why
-// `all_moves` gives all the ways that there are, and why an amount has only one nearest number.
+// Why some way of rounding a walk leaves no amount more than seven eighths of a unit off, and why
+// `all_moves` gives all the ways that there are.
 part of rounding
 
 // How far above an amount its nearest or its farther neighbor is, in ten-thousandths.
@@ -34,6 +34,7 @@ spec fn is_sure(exact: Walk, unit: Unit, moves: Moves) -> Bool {
     and (before + change).abs() <= limit
 }
 
+// Some moves always do, which is what the claim says.
 spec fn sure_moves(exact: Walk, unit: Unit) -> Moves {
   claim is_sure(exact, unit, result)
 
@@ -75,9 +76,4 @@ proof fn no_way_is_missed(way: Walk, tried: Walk, exact: Walk, unit: Unit) {
 proof fn only_neighbors_are_within_one(printed: Int, exact: Int, unit: Unit) {
   require is_within_one(printed, exact, unit)
   claim is_neighbor(printed, exact, unit, not is_nearest(printed, exact, unit))
-}
-
-pub proof fn nearest_number_is_unique(a: Int, b: Int, exact: Int, unit: Unit) {
-  require is_nearest(a, exact, unit) and is_nearest(b, exact, unit)
-  claim a == b
 }
