@@ -9,6 +9,8 @@ const invisible = ["\u{feff}", "\u{200b}", "\u{2060}", "\u{ad}"]
 // does the same to each invisible one, which would make two names print alike.
 pub fn visible(name: Str) -> Text {
   var shown = printf.replace_control_chars(name)
+
+  // No invisible character is ASCII, so most names can skip the searches for them.
   if name.is_ascii() { return shown }
   for each in invisible {
     if shown.contains(each) { shown = shown.replace(each, "\u{fffd}") }

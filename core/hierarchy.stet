@@ -5,10 +5,10 @@ part hierarchy_proofs
 
 // A summary's amounts have four decimal places in 64 bits, which reach 922 trillion. An amount can
 // be up to twice the sum of the figures' magnitudes, so that sum is limited to this.
-pub const max_total = 400_000_000_000_000
+const max_total = 400_000_000_000_000
 
 // The search recurses once for each level, so a longer path could overflow the stack.
-pub const max_path_size = 1_000
+const max_path_size = 1_000
 
 // One figure that changed. Its path names its ancestors from the top, and then the leaf itself, as
 // in ["drinks", "tea", "green"]. The figures are in any one unit, such as cents.

@@ -33,6 +33,9 @@ pub fn keep_continuing(
   }
 
   spec cut = node.children
+
+  // Only a continuing line still has a figure before, and only a branch that leads to one still has
+  // children.
   node.children.retain(child => child.before != 0 or not child.children.is_empty())
   proof bare_branches_go(old node, cut, node, path, leaves)
 }

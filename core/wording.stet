@@ -24,7 +24,8 @@ fn could_be_misread(name: Str) -> Bool {
   name.is_empty()
     or name != unicode.trim(name)
     or name.equals_no_case_ascii(root_name)
-    // A slash at either end could join the real separator.
+    // A slash that's a word of its own looks like the separator, or at either end could join the
+    // real one. Most names have no slash, and splitting them all doubles the time for long paths.
     or (name.has('/') and unicode.words(name).has("/"))
     or name.starts_with("\"")
 }

@@ -1,5 +1,5 @@
 // The text of a report in whole units, such as thousands.
-import branches { Leaf, bridge, summarize }
+import branches { bridge, summarize }
 import sim
 import tasks
 import ./helpers { changed_shop, leaf, shop }
