@@ -19,11 +19,8 @@
 - If a statement fits equally well on a branch or further down, it goes further down, so a branch with one child is never named in place of that child.
 - Between equally good factors, the one that's listed first wins. Between equally good siblings, it's the one whose name sorts first, byte by byte.
 - Misses of equal magnitude are listed in order of path, and so are groups whose changes have equal magnitude.
-- A factor may be negative, for figures that changed sign.
 - With no factors or no leaves, the summary has no statements.
 - A single leaf may have an empty path, and is then the whole hierarchy.
-- In printed text, including a refusal's, a direction mark in a name is replaced with U+FFFD, as a control character is. The joiners U+200C and U+200D aren't.
-- In a printed statement or miss, a name is put in double quotes if it could be misread: if it's empty or "everything" in any case, begins with a quote, begins or ends with a space, or has a slash as a word of its own. A quote inside it is then doubled. Any of Unicode's spaces counts as one, such as a no-break space.
 - Lines that cancel to 0 are still a group.
 - A printed bridge leaves out its "new" or "dropped" row only if there are no such lines, and has no row for the lines in no named group. Names and numbers print as in a summary, and counts have commas. A change has a sign unless it's 0, and a total only if it's negative.
 - A bridge may take up to half as long again as a summary of the same leaves, even with a million of them, or with the longest paths. It may take longer where its exceptions nest deeply and the summary's don't.

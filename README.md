@@ -1,8 +1,10 @@
 # branches
 
-Thousands of figures changed, and someone wants the story in five statements. Give this package each figure's place in a hierarchy and its value before and after. It picks the branches and growth factors that fit best, with exceptions nested inside, and reports what's left unexplained.
+When thousands of figures have changed, this Stet package tells the story in a few statements, such as "everything up 10%, except drinks down 50%". Give it each figure's place in a hierarchy and its value before and after. It picks the branches and growth factors that fit best, with exceptions nested inside, and reports what's left unexplained.
 
-Add it to a Stet project with `stet add PATH/TO/THIS/FOLDER local/branches`, and then:
+## A first summary
+
+Each figure is a **leaf**, whose path names the branches above it and then the leaf itself. This program asks for a summary of five leaves in at most three statements. To run it, add the package to a Stet project with `stet add PATH/TO/THIS/FOLDER local/branches`, save the program there as sales.stet, and run `stet run sales.stet`. The other examples run in the same way.
 
 ```stet
 import local/branches { Leaf }
@@ -26,25 +28,32 @@ everything up 10% (+160)
 change -142: explained -140, unexplained -2, error 8
 ```
 
-Each leaf follows the nearest statement at or above it, and is taken as unchanged if there's none. The number in parentheses is the change that a statement explains, leaving out its exceptions. Juice is 5 below what the summary says and bread is 3 above, so -2 is **unexplained**. The **error** counts both as positive, which makes 8, and that's what the search minimizes.
+A statement gives a branch a **factor**, such as 1.1 for up 10%. Each leaf follows the nearest statement at or above it, and is taken as unchanged if there's none. The number in parentheses is the change that a statement explains, leaving out its exceptions. Juice is 5 below what the summary says and bread is 3 above. Those are the **misses**, and together they leave -2 **unexplained**. The **error** adds up the misses without their signs, which makes 8, and that's what the search minimizes.
 
-"Up" and "down" describe the factor, and the amount beside them shows which way the money went. So if returns go from -100 to -200, the loss has doubled, and that prints as `returns up 100% (-100)`.
-
-demo/main.stet finds the story in 4,000 product lines, and shows how the error falls with each statement. Run it with `stet run demo/main.stet`.
+demo/main.stet finds the story in 4,000 product lines, and shows how the error falls with each statement. Run it from this folder with `stet run demo/main.stet`.
 
 ## Bridges
 
-Prefer a bridge when lines come and go. No factor explains a new line, so a summary can't mention one, and dropped lines use up its statements. A bridge keeps both apart from like-for-like growth, and walks from the total before to the total after. With the `sales` above:
+A **bridge** is a report that walks from the total before to the total after. Prefer one when lines, such as products, come and go. No factor explains a new line, so a summary can't mention one, and dropped lines use up its statements. A bridge keeps both apart from like-for-like growth. Here the same shop has also gained three lines and lost one:
 
 ```stet
-changes = [
-  Leaf { path: ["online", "books"], before: 0, after: 500 },
-  Leaf { path: ["online", "music"], before: 0, after: 300 },
-  Leaf { path: ["food", "cake"], before: 0, after: 100 },
-  Leaf { path: ["drinks", "cola"], before: 300, after: 0 },
-]
+import local/branches { Leaf }
 
-Console.print("{branches.bridge(sales[..] + changes, 3)}")
+fn main() {
+  sales = [
+    Leaf { path: ["food", "bread"], before: 1_000, after: 1_103 },
+    Leaf { path: ["drinks", "coffee"], before: 400, after: 200 },
+    Leaf { path: ["drinks", "juice"], before: 200, after: 95 },
+    Leaf { path: ["drinks", "tea"], before: 100, after: 100 },
+    Leaf { path: ["soap"], before: 600, after: 660 },
+    Leaf { path: ["online", "books"], before: 0, after: 500 },
+    Leaf { path: ["online", "music"], before: 0, after: 300 },
+    Leaf { path: ["food", "cake"], before: 0, after: 100 },
+    Leaf { path: ["drinks", "cola"], before: 300, after: 0 },
+  ]
+
+  Console.print("{branches.bridge(sales, 3)}")
+}
 ```
 ```text
 before 2,600
@@ -68,22 +77,26 @@ In each largest branch that has no continuing line, the new lines are one **grou
 
 ## Whole units
 
-To make long amounts easier to take in, ask a summary or a bridge for its text in a unit: 1,000 for thousands, 100 if your figures are in cents, or 1 just to lose the decimals.
+To make long amounts easier to take in, ask a summary or a bridge for its text in a unit. Use 1,000 for thousands, 100 if your figures are in cents, or 1 just to lose the decimals.
 
 ```stet
-sales = [
-  Leaf { path: ["food", "bread"], before: 1_000_400, after: 1_103_100 },
-  Leaf { path: ["drinks", "coffee"], before: 400_200, after: 200_100 },
-  Leaf { path: ["drinks", "juice"], before: 199_800, after: 94_700 },
-  Leaf { path: ["drinks", "tea"], before: 100_000, after: 100_000 },
-  Leaf { path: ["soap"], before: 600_000, after: 660_440 },
-  Leaf { path: ["online", "books"], before: 0, after: 1_500_200 },
-  Leaf { path: ["online", "music"], before: 0, after: 299_900 },
-  Leaf { path: ["food", "cake"], before: 0, after: 99_700 },
-  Leaf { path: ["drinks", "cola"], before: 299_900, after: 0 },
-]
+import local/branches { Leaf }
 
-Console.print(branches.bridge(sales, 3).text_in_units(1_000))
+fn main() {
+  sales = [
+    Leaf { path: ["food", "bread"], before: 1_000_400, after: 1_103_100 },
+    Leaf { path: ["drinks", "coffee"], before: 400_200, after: 200_100 },
+    Leaf { path: ["drinks", "juice"], before: 199_800, after: 94_700 },
+    Leaf { path: ["drinks", "tea"], before: 100_000, after: 100_000 },
+    Leaf { path: ["soap"], before: 600_000, after: 660_440 },
+    Leaf { path: ["online", "books"], before: 0, after: 1_500_200 },
+    Leaf { path: ["online", "music"], before: 0, after: 299_900 },
+    Leaf { path: ["food", "cake"], before: 0, after: 99_700 },
+    Leaf { path: ["drinks", "cola"], before: 299_900, after: 0 },
+  ]
+
+  Console.print(branches.bridge(sales, 3).text_in_units(1_000))
+}
 ```
 ```text
 before 2,600
@@ -106,6 +119,51 @@ Each amount is normally the nearest whole number, with a half going away from ze
 To add up, a bridge keeps every amount within three quarters of a unit if it can, and then leaves its two totals at their nearest if it can. **A total before or after can still be 1 away from its nearest number,** and so differ from the same total in another report. In thousands, one line that goes from 10,400 to 10,600 prints as "before 10" and "after 10", since its change is 0.
 
 A statement belongs to what's explained, and a group to the new or the dropped. Each gets its nearest number, unless that would pass the printed total, and then it prints as that total does. They aren't moved to add up, so **many small rows can sum to several units away from their total.** In thousands, ten statements of +400 each print as 0, though what's explained is +4.
+
+## Factors
+
+There are 86 `default_factors`, in rising order: 0 to 0.7 in steps of 0.05, 0.75 to 1.25 in steps of 0.01, 1.3 to 2 in steps of 0.05, and then 2.5, 3, 4, 5 and 10. Of two that fit equally well, the smaller wins. A change of half a percent or less needs factors of your own. To pass them, write `summarize(sales, 3, [0.995, 1, 1.005])`, and only those are used. Include 1 if an exception may say "unchanged".
+
+"Up" and "down" describe the factor, and the amount beside them shows which way the money went. So if returns go from -100 to -200, the loss has doubled, and that prints as `returns up 100% (-100)`.
+
+**"Down 100%" doesn't always mean that a branch fell to 0.** It can also appear in these two cases:
+
+- **A figure changed sign.** No default factor is negative, so a shop that goes from -1,000 to 800 prints as `shop down 100% (+1,000)`, with +800 unexplained. Pass a negative factor to explain it. With `summarize(sales, 1, [-0.8, 1])`, it prints as `shop down 180% (+1,800)`, with no error.
+- **A branch's lines were all replaced.** If drinks drops two lines of 100 and gains two others of 100, a summary prints `drinks down 100% (-200)`, and the new lines show only as +200 unexplained. Use a bridge, which prints drinks as +200 new and -200 dropped.
+
+## Names
+
+Names are compared exactly. **Names that only look alike, such as two Unicode spellings of "café", are different names and may print alike.**
+
+A statement, a miss or a group prints its path with " / " between the names, and an empty path as "everything". **A name is put in double quotes if it could be misread,** and any quote inside it is then doubled. That happens in these cases:
+
+- It's empty, or it's "everything" in capitals, small letters or a mix.
+- It begins with a double quote.
+- It begins or ends with a space.
+- It has a slash as a word of its own. So "beer / wine" is quoted, but beer/wine isn't.
+
+Any of Unicode's spaces counts as a space here, such as a no-break space. A refusal quotes every name that it prints.
+
+In all printed text, a control character or a direction mark in a name is shown as U+FFFD. So are four invisible characters: a byte-order mark (U+FEFF), a zero-width space (U+200B), a word joiner (U+2060) and a soft hyphen (U+00AD). The joiners U+200C and U+200D stay, since real words need them. The paths that you read keep every character.
+
+## Choosing `max_statements`
+
+Allow only as many statements as you'll show. The search's time depends on how many you allow, even if the summary turns out to need fewer. It also grows with the number of leaves, the names in their paths and the number of factors. These times are for the default factors, and were measured by hand:
+
+| Leaves | Names in each path | `max_statements` | Time |
+|-:|-:|-:|-:|
+| 4,000 | 3 | 5 | under 0.1 s |
+| 4,000 | 12 | 5 | 0.3 s |
+| 4,000 | 12 | 50 | 1 s |
+| 4,000 | 1 | 4,000 | 5 s |
+| 4,000 | 6 | 4,000 | 13 s |
+| 4,000 | 12 | 4,000 | 37 s |
+| 4,000 | 12 | 1,000,000 | 173 s |
+| 1,000,000 | 3 | 5 | 7 s |
+
+**Don't pass a huge number to mean "no limit".** It can turn a search of under a second into one of minutes. It can take a lot of memory too: a million leaves need about 600 MB for five statements, but 20,000 leaves in one branch need 3 GB for 20,000.
+
+If you don't know how many you need, call `Summaries.new` with a modest number such as 20, and see where the error of `best(size)` stops falling, as the demo does. A bridge takes about as long as a summary. Either is slower if its exceptions nest deeply, and 1,000 of them, each inside the last, take about 10 s.
 
 ## Calls
 
@@ -133,21 +191,11 @@ A statement belongs to what's explained, and a group to the new or the dropped. 
 
 Figures are whole numbers in any one unit, such as cents, and may be negative. A `Factor` has four decimal places, and so does an `Amount` such as `explained`, so no value is ever rounded. A bridge's own totals and changes are whole numbers. No factor explains a figure that started at 0, so its change is a miss.
 
-There are 86 `default_factors`, in rising order: 0 to 0.7 in steps of 0.05, 0.75 to 1.25 in steps of 0.01, 1.3 to 2 in steps of 0.05, and then 2.5, 3, 4, 5 and 10. Of two that fit equally well, the smaller wins. A change of half a percent or less needs factors of your own. To pass them, write `summarize(sales, 3, [0.995, 1, 1.005])`, and only those are used. Include 1 if an exception may say "unchanged".
-
-Names are compared exactly. **Names that only look alike, such as two Unicode spellings of "café", are different names and may print alike.** In printed text, a control character is shown as U+FFFD, and so are four invisible ones: a byte-order mark (U+FEFF), a zero-width space (U+200B), a word joiner (U+2060) and a soft hyphen (U+00AD). The paths that you read keep them.
-
 A search fails with `InvalidLeaves` if two leaves have the same path, a leaf has others below it, a path has over 1,000 names, or the magnitudes of all the figures add up to over 400 trillion. For a bridge, that covers lines of every kind.
-
-Time grows with nodes × factors × statements. With the default factors and five statements, 4,000 leaves take about 20 ms, and a million take about 5 s and 510 MB. Allowing 4,000 statements about 4,000 leaves takes up to about 4 s and 130 MB. Each call of `best` adds about a tenth of the search's time, and more if exceptions nest deeply: 1,000 of them, each inside the last, take about 8 s.
-
-Memory also grows with a branch's children × statements, so set `max_statements` no higher than you need. Allowing 20,000 statements about 20,000 leaves in one branch takes about 95 s and 3 GB.
-
-A bridge takes about as long as a summary of the same leaves, even with a million of them or the longest paths. With just one factor it takes up to about 1.3 times as long, or about 1.5 if it also names thousands of groups with the longest paths. It can take longer if its exceptions nest deeply and the summary's don't, since those are slower to read out. With the default factors, 50 nested statements took 1.4 times as long, and 1,000 took 4 times. With four factors, 10 took 1.6 times, and 1,000 took 32 times.
 
 ## What's proved
 
-These hold whenever a call returns, for `summarize` and for each size of `Summaries`. They're about the leaves that you passed in. proved.stet states most of them, in terms that core/meaning.stet and core/summary.stet define.
+These hold whenever a call returns, for `summarize` and for each size of `Summaries`. They're about the leaves that you passed in. proved.stet states most of them, in terms that core/meaning.stet and core/report_meaning.stet define.
 
 - A summary has no more statements than you allowed, counting its exceptions, and uses only your factors.
 - The error that it reports is the real error of its statements, with each leaf following the nearest one at or above it.
@@ -173,7 +221,7 @@ These are proved for `bridge` and for each size of `Bridges`:
 - The like-for-like part equals the summary of the continuing lines alone, ties included. So adding, removing or changing a new, dropped or idle line never alters it.
 - A bridge fails exactly when a summary of all the same leaves does.
 
-For `text_in_units`, only the rounding is proved, in core/rounding.stet. That it's given the right amounts and your unit, and that each number is printed in its place, is only tested.
+For `text_in_units`, only the rounding is proved, in core/rounding.stet and core/walks.stet. Giving it the right amounts and your unit, and printing each number in its place, are only tested.
 
 - Each rounded amount is a whole number, and less than one unit from the exact amount.
 - The explained and the unexplained add up to a summary's change, which is always the nearest number. The error is never less than the magnitude of the unexplained.
@@ -188,14 +236,14 @@ The proofs assume the claims of Stet's standard library, such as that a sort sor
 
 ## What's only tested
 
-- That valid input never panics. Arithmetic, indexes, the size that's passed to `best` and the unit are checked as the code runs. Tests try figures that reach the limit, the most extreme factors, the longest paths and 1,000 nested statements.
-- The printed text, including that no control character in a name gets through, nor any of the four invisible ones under Calls, and that a name such as "everything" or "beer / wine" can't pass for another place, whatever kind of spaces it has.
-- That a text in a unit differs only in its amounts, which amounts are rounded the other way where the rules above leave a choice, and that new and dropped lines don't alter the like-for-like rows. The text is read back and compared with a slow, plain model.
-- Which reason and path a refusal gives, and that a bridge's are the same as its summary's.
-- How ties are broken, among summaries and among misses, and that the order of the leaves doesn't affect that.
-- The exact list of `default_factors`, its order, and that `Summaries.new` and bridges use it too.
-- That `best` is quicker than a search of 46 factors for five statements, however long the paths are.
-- That a group takes in all of a largest branch with no continuing line, and has the deepest path that it can. Also which groups are named, their order, and that the order of the leaves and any idle lines don't affect them. These are compared with a slow, plain model.
-- That a bridge takes at most half as long again as a summary, with one factor and one statement, for a million lines and for the longest paths.
+Tests check each of these, but no proof covers them.
 
-The figures for time and memory were measured by hand.
+- Valid input never panics. Arithmetic, indexes, the size that's passed to `best` and the unit are checked as the code runs. Tests try figures that reach the limit, the most extreme factors, the longest paths and 1,000 nested statements.
+- The text is printed as this page shows. No control character in a name gets through, nor any of the four invisible ones under Names. A name such as "everything" or "beer / wine" can't pass for another place, whatever kind of spaces it has.
+- A text in a unit differs only in its amounts, and new and dropped lines don't alter its like-for-like rows. Where the rules above leave a choice, amounts are rounded as NOTES.md says. The text is read back and compared with a slow, plain model.
+- A refusal gives the right reason and path, and a bridge's are the same as its summary's.
+- Ties among summaries and among misses are broken as NOTES.md says, whatever the order of the leaves.
+- `default_factors` has just the factors under Factors, in that order, and `Summaries.new` and bridges use it too.
+- A group takes in all of a largest branch with no continuing line, and has the deepest path that it can. The largest groups are the ones that are named, in order, whatever the order of the leaves and any idle lines. These are compared with a slow, plain model.
+- Reading five statements with `best` is quicker than searching for them with 46 factors, however long the paths are.
+- A bridge takes at most half as long again as a summary, with one factor and one statement, for a million lines and for the longest paths.
