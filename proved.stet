@@ -298,7 +298,7 @@ pub proof fn with_a_unit_amounts_are_rounded(
 }
 
 // `row` is any statement's amount.
-pub proof fn a_summary_in_units_is_close_and_adds_up(story: Summary, row: Amount, unit: Unit) {
+pub proof fn a_summary_is_within_one_unit_and_adds_up(story: Summary, row: Amount, unit: Unit) {
   spec exact = story.totals
   claim if rounding.balance(exact, unit) returns printed
       and printed.change() returns change
@@ -316,7 +316,7 @@ pub proof fn a_summary_in_units_is_close_and_adds_up(story: Summary, row: Amount
 }
 
 // The like-for-like part is rounded from its own totals alone, and the walk has to agree with it.
-pub proof fn a_bridge_in_units_is_close_and_adds_up(report: Bridge, unit: Unit) {
+pub proof fn a_bridge_is_within_one_unit_and_adds_up(report: Bridge, unit: Unit) {
   claim if rounding.balance(report.like_for_like.totals, unit) returns balance
       and rounding.walk(reports.walk_of(report), unit) returns walk
       and walk.change() returns change
